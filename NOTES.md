@@ -1,0 +1,23 @@
+# Notes
+
+## Open questions
+- **Does "the current capacity" include what's still starting?** We say yes: it's everything that
+  has been ordered, so every rule has one number to be measured from. The package works out how much
+  of it is starting, from when it grew and the start-up delay.
+- **Is an average also measured from the clamped capacity?** We say yes, since the spec says "every
+  other rule". So 20 servers at 30%, under a maximum of 10, count as 10 servers at 30%. That
+  understates the load, and only the scale-down window keeps the next change from being too deep.
+- **Is a step limit for each call, or for a period of time?** We say each call, since the spec says
+  "each change". A program that calls twice as often can move twice as fast.
+
+## Rules that must always hold
+"Current" means the current capacity, after it has been clamped to the bounds.
+
+1. I'm never told to run less than my minimum or more than my maximum.
+2. While a required measurement is missing or stale, I'm never told to run less than the current
+   capacity, but I can still be told to run more.
+3. No recommendation is further from the current capacity than its step limit.
+4. I'm never scaled down below the highest demand within the scale-down window.
+5. The hungriest metric sets the demand, and I get it unless a bound, a window, a step limit or
+   missing data holds it back.
+6. I never order capacity again for load that what's still starting will cover.
