@@ -1,0 +1,41 @@
+import autoscale { Metric, Policy, Settings, SettingsError }
+import ./helpers { Signal, plain }
+
+fn refusal(settings: Settings<Signal>) -> SettingsError? {
+  _ = Policy.new(settings) catch problem { return problem }
+  none
+}
+
+fn with_second(metric: Metric<Signal>) -> Settings<Signal> {
+  Settings { ..plain(), metrics: plain().metrics + [metric] }
+}
+
+test "the bounds may meet, but not cross" {
+  expect refusal(Settings { ..plain(), min: 0, max: 0 }) is none
+  expect refusal(Settings { ..plain(), min: 5, max: 4 }) == :min_above_max
+}
+
+test "there has to be a metric" {
+  expect refusal(Settings { ..plain(), metrics: [] }) == :no_metrics
+}
+
+test "a metric can't have two targets" {
+  expect refusal(with_second(Metric { key: :queue, target: 5 })) is none
+  expect refusal(with_second(Metric { key: :requests, target: 5 })) == :duplicate_metric(1)
+}
+
+test "a target has to be above zero" {
+  expect refusal(with_second(Metric { key: :queue, target: 0.000001 })) is none
+  expect refusal(with_second(Metric { key: :queue, target: each(0, -1) }))
+    == :target_not_positive(1)
+}
+
+test "the tolerance is from 0 to 99 percent" {
+  expect refusal(Settings { ..plain(), tolerance_percent: each(0, 99) }) is none
+  expect refusal(Settings { ..plain(), tolerance_percent: each(-1, 100) })
+    == :tolerance_out_of_range
+}
+
+test "a refusal says which metric is wrong" {
+  expect "{SettingsError.target_not_positive(1)}" == "the target of metrics[1] must be above 0"
+}
