@@ -1,4 +1,4 @@
-import autoscale { Metric, Settings }
+import autoscale { Amount, Decision, Measurement, Metric, Policy, Reason, Settings }
 
 pub type Signal = requests | queue | cpu
 
@@ -11,3 +11,24 @@ pub fn plain() -> Settings<Signal> {
     tolerance_percent: 0,
   }
 }
+
+// Adds a queue, of which each server takes 5 jobs.
+pub fn with_queue() -> Settings<Signal> {
+  Settings { ..plain(), metrics: plain().metrics + [Metric { key: :queue, target: 5 }] }
+}
+
+pub const noon = Moment.from_seconds(1_800_014_400)
+
+pub fn measured(key: Signal, value: Amount, after: Duration = 0s) -> Measurement<Signal> {
+  Measurement { key, value, at: noon + after }
+}
+
+pub fn decide(
+  settings: Settings<Signal>,
+  current: Int,
+  measurements: [Measurement<Signal>],
+) -> Decision<Signal> {
+  Policy.new(settings).decide(measurements, current)
+}
+
+pub fn answer(decision: Decision<Signal>) -> (Int, Reason) { (decision.capacity, decision.reason) }

@@ -1,0 +1,38 @@
+// Holds the demand back by each limit in turn, and keeps track of which one decided.
+import ./settings { Settings }
+
+// What decided the recommended capacity. If several limits give the same number, it's the one
+// that's listed first here.
+pub table Reason | description: Str {
+  on_target      | "the capacity matches the demand"
+  scale_up       | "the demand is higher"
+  scale_down     | "the demand is lower"
+  minimum        | "held up by the minimum"
+  maximum        | "held down by the maximum"
+}
+
+pub Reason is Shown {
+  fn text(self) -> Text { @description }
+}
+
+pub data Proposal { capacity: Size, reason: Reason }
+
+fn Proposal.at_least(edit self, floor: Size, reason: Reason) {
+  if @capacity < floor { self = Proposal { capacity: floor, reason } }
+}
+
+fn Proposal.at_most(edit self, ceiling: Size, reason: Reason) {
+  if @capacity > ceiling { self = Proposal { capacity: ceiling, reason } }
+}
+
+// `current` has already been clamped to the bounds.
+pub fn restrain<K: Owned>(settings: Settings<K>, current: Size, demand: Size) -> Proposal {
+  var proposal = Proposal { capacity: demand, reason: direction(current, demand) }
+  proposal.at_least(settings.min, :minimum)
+  proposal.at_most(settings.max, :maximum)
+  proposal
+}
+
+fn direction(current: Size, demand: Size) -> Reason {
+  if demand > current { :scale_up } else if demand < current { :scale_down } else { :on_target }
+}

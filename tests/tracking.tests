@@ -1,0 +1,76 @@
+import autoscale { Amount, Demand, Measurement, Metric, Policy, Reason, Settings }
+import ./helpers { Signal, answer, decide, measured, noon, plain, with_queue }
+
+fn under(settings: Settings<Signal>, current: Int, requests: Amount) -> (Int, Reason) {
+  answer(decide(settings, current, [measured(:requests, requests)]))
+}
+
+test "the capacity follows the load" {
+  expect under(plain(), 10, 100) == (10, :on_target)
+  expect under(plain(), 10, 250) == (25, :scale_up)
+  expect under(plain(), 10, 40) == (4, :scale_down)
+}
+
+test "demand is rounded up, and an exact multiple isn't" {
+  expect under(plain(), 10, 40.000001) == (5, :scale_down)
+  expect under(Settings { ..plain(), metrics: [Metric { key: :requests, target: 0.7 }] }, 2, 4.9)
+    == (7, :scale_up)
+}
+
+test "a load within the tolerance changes nothing" {
+  settings = Settings { ..plain(), tolerance_percent: 10 }
+  expect under(settings, 50, each(450, 550)) == (50, :on_target)
+  expect under(settings, 50, 550.000001) == (56, :scale_up)
+  expect under(settings, 50, 449.999999) == (45, :scale_down)
+}
+
+test "the hungriest metric sets the demand" {
+  decision = decide(with_queue(), 10, [measured(:requests, 40), measured(:queue, 60)])
+  expect decision.capacity == 12
+    and decision.demand == Demand<Signal> { metric: :queue, capacity: 12 }
+}
+
+test "a tie goes to the metric that's listed first" {
+  decision = decide(with_queue(), 10, [measured(:queue, 60), measured(:requests, 120)])
+  expect decision.demand == Demand<Signal> { metric: :requests, capacity: 12 }
+}
+
+test "the newest measurement counts, and in a tie the highest, in any order" {
+  all = [measured(:requests, 900, -1s), measured(:requests, 50), measured(:requests, 70)]
+  expect decide(plain(), 10, all).capacity == 7
+  expect decide(plain(), 10, all.reversed()).capacity == 7
+}
+
+test "a measurement that no metric names is ignored" {
+  expect decide(plain(), 10, [measured(:requests, 100), measured(:cpu, 900)]).capacity == 10
+}
+
+test "the demand is held within the bounds" {
+  expect under(plain(), 10, 0) == (2, :minimum)
+  expect under(plain(), 10, 5000) == (100, :maximum)
+}
+
+test "a capacity outside the bounds is clamped first" {
+  expect under(plain(), each(101, Int.max_value()), 1000) == (100, :maximum)
+  expect under(plain(), each(1, -1, Int.min_value()), 20) == (2, :minimum)
+  expect under(plain(), 500, 900) == (90, :scale_down)
+}
+
+test "a fleet can shrink to nothing and start again" {
+  settings = Settings { ..plain(), min: 0, tolerance_percent: 99 }
+  expect under(settings, 3, 0) == (0, :scale_down)
+  expect under(settings, 0, 0.000001) == (1, :scale_up)
+}
+
+test "the largest load asks for the maximum" {
+  metrics = [Metric<Signal> { key: :requests, target: 0.000001 }]
+  expect under(Settings { ..plain(), metrics }, 10, Amount.units(Int.max_value()))
+    == (100, :maximum)
+}
+
+test "text can name a metric" {
+  policy =
+    Policy.new(Settings<Text> { min: 1, max: 9, metrics: [Metric { key: "jobs", target: 2 }] })
+  decision = policy.decide([Measurement { key: "jobs", value: 7, at: noon }], 1)
+  expect decision.demand == Demand { metric: "jobs", capacity: 4 }
+}
