@@ -21,3 +21,7 @@
 5. The hungriest metric sets the demand, and I get it unless a bound, a window, a step limit or
    missing data holds it back.
 6. I never order capacity again for load that what's still starting will cover.
+
+## Other rules
+- If the clamp makes the whole change, the reason is that bound, even while data is missing.
+- If two metrics are equally hungry, the decision names the one that's listed first.

@@ -28,22 +28,35 @@ pub data Decision<K: Owned> {
   reason: Reason,
   // What the hungriest metric asked for, or none if no metric had a usable measurement.
   demand: Demand<K>?,
+  // The required metrics that had no usable measurement.
+  missing: List<K>,
 }
 
-// Recommends a capacity. The measurements may be in any order, and each metric uses its newest.
+// Recommends a capacity. The measurements may be in any order, and each metric uses its newest
+// usable one.
 pub fn Policy.decide<K: Owned + Equal + Copy>(
   self,
   measurements: [Measurement<K>],
   current: Int,
+  now: Moment,
 ) -> Decision<K> {
   clamped: Size = current.clamp(@settings.min, @settings.max)
-  demand = tracking.hungriest(@settings, measurements, clamped)
-  var proposal = limits.restrain(@settings, clamped, demand?.capacity else clamped)
+  survey = tracking.survey(@settings, measurements, clamped, now)
+  var proposal = limits.restrain(@settings, limits.Situation {
+    current: clamped,
+    demand: survey.hungriest?.capacity else clamped,
+    is_data_missing: survey.is_incomplete(),
+  })
 
   // If the clamp made the whole change, then the bound is the reason for it.
   if proposal.capacity == clamped and clamped != current {
     proposal.reason = if current < clamped { :minimum } else { :maximum }
   }
 
-  Decision { capacity: proposal.capacity, reason: proposal.reason, demand }
+  Decision {
+    capacity: proposal.capacity,
+    reason: proposal.reason,
+    demand: survey.hungriest,
+    missing: survey.missing,
+  }
 }

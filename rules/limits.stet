@@ -7,6 +7,7 @@ pub table Reason | description: Str {
   on_target      | "the capacity matches the demand"
   scale_up       | "the demand is higher"
   scale_down     | "the demand is lower"
+  missing_data   | "held because data is missing or stale"
   minimum        | "held up by the minimum"
   maximum        | "held down by the maximum"
 }
@@ -25,9 +26,20 @@ fn Proposal.at_most(edit self, ceiling: Size, reason: Reason) {
   if @capacity > ceiling { self = Proposal { capacity: ceiling, reason } }
 }
 
-// `current` has already been clamped to the bounds.
-pub fn restrain<K: Owned>(settings: Settings<K>, current: Size, demand: Size) -> Proposal {
+pub data Situation {
+  // This has already been clamped to the bounds.
+  current: Size,
+  demand: Size,
+  is_data_missing: Bool,
+}
+
+pub fn restrain<K: Owned>(settings: Settings<K>, situation: Situation) -> Proposal {
+  Situation { current, demand, .. } = situation
   var proposal = Proposal { capacity: demand, reason: direction(current, demand) }
+  if situation.is_data_missing and demand <= current {
+    proposal = Proposal { capacity: current, reason: :missing_data }
+  }
+
   proposal.at_least(settings.min, :minimum)
   proposal.at_most(settings.max, :maximum)
   proposal

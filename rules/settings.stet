@@ -8,6 +8,11 @@ pub data Metric<K: Owned> {
   key: K,
   // How much of the load one unit of capacity should carry.
   target: Amount,
+  // While a required metric has no usable measurement, capacity never falls. An optional one is
+  // just left out.
+  is_required: Bool = true,
+  // A measurement that's older than this is stale.
+  max_age: Duration = 2m,
 }
 
 pub data Settings<K: Owned> {
@@ -16,6 +21,9 @@ pub data Settings<K: Owned> {
   metrics: List<Metric<K>>,
   // A load within this percentage of its target asks for no change.
   tolerance_percent: Int = 10,
+  // How far a measurement's clock may be ahead of the caller's. One that's dated any later isn't
+  // used, since it would hide every real measurement and never go stale.
+  max_clock_skew: Duration = 5s,
 }
 
 // A case that holds a number gives the metric's position in `Settings.metrics`, counted from 0.
@@ -24,7 +32,9 @@ pub type SettingsError =
   | no_metrics
   | duplicate_metric(Size)
   | target_not_positive(Size)
+  | negative_max_age(Size)
   | tolerance_out_of_range
+  | negative_clock_skew
 
 pub SettingsError is Shown {
   fn text(self) -> Text {
@@ -33,7 +43,9 @@ pub SettingsError is Shown {
       :no_metrics => "there must be at least one metric"
       :duplicate_metric(at) => "metrics[{at}] has the same key as an earlier metric"
       :target_not_positive(at) => "the target of metrics[{at}] must be above 0"
+      :negative_max_age(at) => "the max_age of metrics[{at}] can't be negative"
       :tolerance_out_of_range => "tolerance_percent must be from 0 to 99"
+      :negative_clock_skew => "max_clock_skew can't be negative"
     }
   }
 }
@@ -42,12 +54,14 @@ pub SettingsError is Shown {
 pub fn Settings.problem<K: Owned + Equal>(self) -> SettingsError? {
   if @min > @max { return :min_above_max }
   if @metrics.is_empty() { return :no_metrics }
+  if @max_clock_skew < 0s { return :negative_clock_skew }
 
   // At 100%, even an idle fleet would be on target, and so would never shrink.
   if not (0 <= @tolerance_percent < 100) { return :tolerance_out_of_range }
 
   for at, metric in @metrics {
     if metric.target <= 0 { return :target_not_positive(at) }
+    if metric.max_age < 0s { return :negative_max_age(at) }
     if @metrics[..at].any(earlier => earlier.key == metric.key) { return :duplicate_metric(at) }
   }
 

@@ -6,31 +6,48 @@ pub data Measurement<K: Owned> { key: K, value: Amount, at: Moment }
 // The capacity that a metric asks for, before any bound, window or step limit.
 pub data Demand<K: Owned> { metric: K, capacity: Size }
 
-// Returns the demand of the hungriest metric, and in a tie, of the one that's listed first.
-pub fn hungriest<K: Owned + Equal + Copy>(
+pub data Survey<K: Owned> {
+  // In a tie, this is the metric that's listed first.
+  hungriest: Demand<K>? = none,
+  // The required metrics that have no usable measurement.
+  missing: List<K> = [],
+}
+
+// Whether the real demand could be higher than what was measured.
+pub fn Survey.is_incomplete(self) -> Bool { @hungriest is none or not @missing.is_empty() }
+
+pub fn survey<K: Owned + Equal + Copy>(
   settings: Settings<K>,
   measurements: [Measurement<K>],
   current: Size,
-) -> Demand<K>? {
-  var best: Demand<K>? = none
+  now: Moment,
+) -> Survey<K> {
+  var found = Survey<K> {}
   for metric in settings.metrics {
-    measurement = newest(metric, measurements) else continue
+    measurement = newest(metric, measurements, now, settings.max_clock_skew) else {
+      if metric.is_required { found.missing.push(metric.key) }
+      continue
+    }
+
     capacity = track(measurement.value, metric.target, current, settings.tolerance_percent)
-    if best is some(demand) and demand.capacity >= capacity { continue }
-    best = Demand { metric: metric.key, capacity }
+    if found.hungriest is some(demand) and demand.capacity >= capacity { continue }
+    found.hungriest = Demand { metric: metric.key, capacity }
   }
 
-  best
+  found
 }
 
-// Of two measurements from the same moment, the higher one wins, so their order never matters.
 fn newest<K: Owned + Equal + Copy>(
   metric: Metric<K>,
   measurements: [Measurement<K>],
+  now: Moment,
+  max_clock_skew: Duration,
 ) -> Measurement<K>? {
   var best: Measurement<K>? = none
   for measurement in measurements {
+    // Monitoring systems report "unknown" as -1, which mustn't be taken for an idle fleet.
     if measurement.key != metric.key or measurement.value < 0 { continue }
+    if now - measurement.at > metric.max_age or measurement.at - now > max_clock_skew { continue }
     if best is some(other) and not supersedes(measurement, other) { continue }
     best = measurement
   }
@@ -38,6 +55,7 @@ fn newest<K: Owned + Equal + Copy>(
   best
 }
 
+// Of two measurements from the same moment, the higher one wins, so their order never matters.
 fn supersedes<K: Owned>(a: Measurement<K>, b: Measurement<K>) -> Bool {
   a.at > b.at or (a.at == b.at and a.value > b.value)
 }

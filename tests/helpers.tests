@@ -28,7 +28,7 @@ pub fn decide(
   current: Int,
   measurements: [Measurement<Signal>],
 ) -> Decision<Signal> {
-  Policy.new(settings).decide(measurements, current)
+  Policy.new(settings).decide(measurements, current, noon)
 }
 
 pub fn answer(decision: Decision<Signal>) -> (Int, Reason) { (decision.capacity, decision.reason) }

@@ -36,6 +36,12 @@ test "the tolerance is from 0 to 99 percent" {
     == :tolerance_out_of_range
 }
 
+test "no length of time can be negative" {
+  expect refusal(with_second(Metric { key: :queue, target: 5, max_age: -1us }))
+    == :negative_max_age(1)
+  expect refusal(Settings { ..plain(), max_clock_skew: -1us }) == :negative_clock_skew
+}
+
 test "a refusal says which metric is wrong" {
   expect "{SettingsError.target_not_positive(1)}" == "the target of metrics[1] must be above 0"
 }

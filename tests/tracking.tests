@@ -71,6 +71,6 @@ test "the largest load asks for the maximum" {
 test "text can name a metric" {
   policy =
     Policy.new(Settings<Text> { min: 1, max: 9, metrics: [Metric { key: "jobs", target: 2 }] })
-  decision = policy.decide([Measurement { key: "jobs", value: 7, at: noon }], 1)
+  decision = policy.decide([Measurement { key: "jobs", value: 7, at: noon }], 1, noon)
   expect decision.demand == Demand { metric: "jobs", capacity: 4 }
 }
