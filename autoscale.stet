@@ -4,6 +4,7 @@ pub module
 
 import ./rules/limits
 import ./rules/settings as config
+import ./rules/steps
 import ./rules/tracking
 
 pub type Amount = config.Amount
@@ -13,6 +14,7 @@ pub type Metric<K: Owned> = config.Metric<K>
 pub type Reason = limits.Reason
 pub type Settings<K: Owned> = config.Settings<K>
 pub type SettingsError = config.SettingsError
+pub type StepLimit = steps.StepLimit
 
 // Settings that have been checked. K is the type that names the metrics.
 pub type Policy<K: Owned> { pub readonly settings: Settings<K> }

@@ -10,6 +10,8 @@ pub table Reason | description: Str {
   missing_data   | "held because data is missing or stale"
   minimum        | "held up by the minimum"
   maximum        | "held down by the maximum"
+  up_step        | "held down by the scale-up step limit"
+  down_step      | "held up by the scale-down step limit"
 }
 
 pub Reason is Shown {
@@ -42,6 +44,8 @@ pub fn restrain<K: Owned>(settings: Settings<K>, situation: Situation) -> Propos
 
   proposal.at_least(settings.min, :minimum)
   proposal.at_most(settings.max, :maximum)
+  proposal.at_most(settings.up_step.highest_from(current), :up_step)
+  proposal.at_least(settings.down_step.lowest_from(current), :down_step)
   proposal
 }
 

@@ -1,4 +1,5 @@
 // What a user configures, and which settings are refused.
+import ./steps { StepLimit }
 
 // A measured value or a target, in whatever unit the metric has. It's a Decimal so that a load
 // which is an exact multiple of its target never rounds up to one unit too many.
@@ -21,6 +22,8 @@ pub data Settings<K: Owned> {
   metrics: List<Metric<K>>,
   // A load within this percentage of its target asks for no change.
   tolerance_percent: Int = 10,
+  up_step: StepLimit = :unlimited,
+  down_step: StepLimit = :unlimited,
   // How far a measurement's clock may be ahead of the caller's. One that's dated any later isn't
   // used, since it would hide every real measurement and never go stale.
   max_clock_skew: Duration = 5s,
@@ -35,6 +38,7 @@ pub type SettingsError =
   | negative_max_age(Size)
   | tolerance_out_of_range
   | negative_clock_skew
+  | step_can_stall
 
 pub SettingsError is Shown {
   fn text(self) -> Text {
@@ -46,6 +50,7 @@ pub SettingsError is Shown {
       :negative_max_age(at) => "the max_age of metrics[{at}] can't be negative"
       :tolerance_out_of_range => "tolerance_percent must be from 0 to 99"
       :negative_clock_skew => "max_clock_skew can't be negative"
+      :step_can_stall => "a step limit in percent must allow at least 1 unit"
     }
   }
 }
@@ -55,6 +60,7 @@ pub fn Settings.problem<K: Owned + Equal>(self) -> SettingsError? {
   if @min > @max { return :min_above_max }
   if @metrics.is_empty() { return :no_metrics }
   if @max_clock_skew < 0s { return :negative_clock_skew }
+  if @up_step.can_stall() or @down_step.can_stall() { return :step_can_stall }
 
   // At 100%, even an idle fleet would be on target, and so would never shrink.
   if not (0 <= @tolerance_percent < 100) { return :tolerance_out_of_range }

@@ -32,3 +32,8 @@ pub fn decide(
 }
 
 pub fn answer(decision: Decision<Signal>) -> (Int, Reason) { (decision.capacity, decision.reason) }
+
+// The answer to one fresh measurement of the requests.
+pub fn under(settings: Settings<Signal>, current: Int, requests: Amount) -> (Int, Reason) {
+  answer(decide(settings, current, [measured(:requests, requests)]))
+}

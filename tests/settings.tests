@@ -42,6 +42,11 @@ test "no length of time can be negative" {
   expect refusal(Settings { ..plain(), max_clock_skew: -1us }) == :negative_clock_skew
 }
 
+test "a step limit in percent has to let a small fleet move" {
+  expect refusal(Settings { ..plain(), up_step: :percent(50, at_least: 0) }) == :step_can_stall
+  expect refusal(Settings { ..plain(), down_step: :percent(50, at_least: 0) }) == :step_can_stall
+}
+
 test "a refusal says which metric is wrong" {
   expect "{SettingsError.target_not_positive(1)}" == "the target of metrics[1] must be above 0"
 }

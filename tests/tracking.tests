@@ -1,9 +1,5 @@
-import autoscale { Amount, Demand, Measurement, Metric, Policy, Reason, Settings }
-import ./helpers { Signal, answer, decide, measured, noon, plain, with_queue }
-
-fn under(settings: Settings<Signal>, current: Int, requests: Amount) -> (Int, Reason) {
-  answer(decide(settings, current, [measured(:requests, requests)]))
-}
+import autoscale { Amount, Demand, Measurement, Metric, Policy, Settings }
+import ./helpers { Signal, answer, decide, measured, noon, plain, under, with_queue }
 
 test "the capacity follows the load" {
   expect under(plain(), 10, 100) == (10, :on_target)
