@@ -25,3 +25,8 @@
 ## Other rules
 - If the clamp makes the whole change, the reason is that bound, even while data is missing.
 - If two metrics are equally hungry, the decision names the one that's listed first.
+- A demand that's exactly one window old is still within it. A window of 0 holds nothing back.
+- A window holds a change back, and never starts one.
+- The first call can scale up at once, whatever the scale-up window.
+- If the clock is set back, whatever was remembered from after the new time counts as happening now.
+- A state may be used with a different policy. A longer window doesn't bring back what was forgotten.

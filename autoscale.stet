@@ -6,6 +6,7 @@ import ./rules/limits
 import ./rules/settings as config
 import ./rules/steps
 import ./rules/tracking
+import ./rules/window { Window }
 
 pub type Amount = config.Amount
 pub type Demand<K: Owned> = tracking.Demand<K>
@@ -24,6 +25,32 @@ pub fn Policy.new<K: Owned + Equal>(take settings: Settings<K>) -> Policy<K> fai
   Policy { settings }
 }
 
+// What one call leaves for the next. Keep one for each fleet.
+pub type State { peaks: Window, troughs: Window }
+
+pub fn State.new() -> State { State { peaks: Window {}, troughs: Window {} } }
+
+// Brings the history up to the present.
+fn State.advance<K: Owned>(edit self, settings: Settings<K>, current: Size, now: Moment) {
+  // Nothing is known of the time before the first call, so it's taken to have needed all of the
+  // current capacity. A restart that loses the state then can't cut a window short.
+  if @peaks.samples.is_empty() { @peaks.add_peak(now, current) }
+
+  @peaks.advance(now, settings.down_window)
+  @troughs.advance(now, settings.up_window)
+}
+
+fn State.remember(edit self, situation: limits.Situation, now: Moment) {
+  if situation.is_waiting_for_data() {
+    // The real demand is unknown. It delays a fall once the data is back, but never a rise, since
+    // an overloaded fleet is the likeliest to lose measurements.
+    @peaks.add_peak(now, situation.current)
+  } else {
+    @peaks.add_peak(now, situation.demand)
+    @troughs.add_trough(now, situation.demand)
+  }
+}
+
 pub data Decision<K: Owned> {
   // How much should be running. This is the whole amount, and not a change to it.
   capacity: Size,
@@ -32,23 +59,32 @@ pub data Decision<K: Owned> {
   demand: Demand<K>?,
   // The required metrics that had no usable measurement.
   missing: List<K>,
+  // Pass this to the next call.
+  state: State,
 }
 
 // Recommends a capacity. The measurements may be in any order, and each metric uses its newest
 // usable one.
 pub fn Policy.decide<K: Owned + Equal + Copy>(
   self,
+  take state: State,
   measurements: [Measurement<K>],
   current: Int,
   now: Moment,
 ) -> Decision<K> {
   clamped: Size = current.clamp(@settings.min, @settings.max)
+  state.advance(@settings, clamped, now)
   survey = tracking.survey(@settings, measurements, clamped, now)
-  var proposal = limits.restrain(@settings, limits.Situation {
+  situation = limits.Situation {
     current: clamped,
     demand: survey.hungriest?.capacity else clamped,
     is_data_missing: survey.is_incomplete(),
-  })
+    recent_trough: state.troughs.lowest(),
+    recent_peak: state.peaks.highest(),
+  }
+
+  state.remember(situation, now)
+  var proposal = limits.restrain(@settings, situation)
 
   // If the clamp made the whole change, then the bound is the reason for it.
   if proposal.capacity == clamped and clamped != current {
@@ -60,5 +96,6 @@ pub fn Policy.decide<K: Owned + Equal + Copy>(
     reason: proposal.reason,
     demand: survey.hungriest,
     missing: survey.missing,
+    state,
   }
 }

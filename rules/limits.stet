@@ -10,6 +10,8 @@ pub table Reason | description: Str {
   missing_data   | "held because data is missing or stale"
   minimum        | "held up by the minimum"
   maximum        | "held down by the maximum"
+  up_window      | "held down by a lower demand within the scale-up window"
+  down_window    | "held up by a higher demand within the scale-down window"
   up_step        | "held down by the scale-up step limit"
   down_step      | "held up by the scale-down step limit"
 }
@@ -33,17 +35,28 @@ pub data Situation {
   current: Size,
   demand: Size,
   is_data_missing: Bool,
+  // These come from earlier calls, and are none if the window is empty.
+  recent_trough: Size?,
+  recent_peak: Size?,
 }
+
+// Whether data is missing, and what there is doesn't ask for more capacity.
+pub fn Situation.is_waiting_for_data(self) -> Bool { @is_data_missing and @demand <= @current }
 
 pub fn restrain<K: Owned>(settings: Settings<K>, situation: Situation) -> Proposal {
   Situation { current, demand, .. } = situation
   var proposal = Proposal { capacity: demand, reason: direction(current, demand) }
-  if situation.is_data_missing and demand <= current {
+  if situation.is_waiting_for_data() {
     proposal = Proposal { capacity: current, reason: :missing_data }
   }
 
   proposal.at_least(settings.min, :minimum)
   proposal.at_most(settings.max, :maximum)
+
+  // A window only holds a change back, and never starts one.
+  if situation.recent_trough is some(trough) { proposal.at_most(max(trough, current), :up_window) }
+  if situation.recent_peak is some(peak) { proposal.at_least(min(peak, current), :down_window) }
+
   proposal.at_most(settings.up_step.highest_from(current), :up_step)
   proposal.at_least(settings.down_step.lowest_from(current), :down_step)
   proposal

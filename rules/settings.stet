@@ -22,6 +22,10 @@ pub data Settings<K: Owned> {
   metrics: List<Metric<K>>,
   // A load within this percentage of its target asks for no change.
   tolerance_percent: Int = 10,
+  // Capacity rises no higher than the lowest demand within this long.
+  up_window: Duration = 0s,
+  // Capacity falls no lower than the highest demand within this long.
+  down_window: Duration = 5m,
   up_step: StepLimit = :unlimited,
   down_step: StepLimit = :unlimited,
   // How far a measurement's clock may be ahead of the caller's. One that's dated any later isn't
@@ -37,6 +41,7 @@ pub type SettingsError =
   | target_not_positive(Size)
   | negative_max_age(Size)
   | tolerance_out_of_range
+  | negative_window
   | negative_clock_skew
   | step_can_stall
 
@@ -49,6 +54,7 @@ pub SettingsError is Shown {
       :target_not_positive(at) => "the target of metrics[{at}] must be above 0"
       :negative_max_age(at) => "the max_age of metrics[{at}] can't be negative"
       :tolerance_out_of_range => "tolerance_percent must be from 0 to 99"
+      :negative_window => "up_window and down_window can't be negative"
       :negative_clock_skew => "max_clock_skew can't be negative"
       :step_can_stall => "a step limit in percent must allow at least 1 unit"
     }
@@ -59,6 +65,7 @@ pub SettingsError is Shown {
 pub fn Settings.problem<K: Owned + Equal>(self) -> SettingsError? {
   if @min > @max { return :min_above_max }
   if @metrics.is_empty() { return :no_metrics }
+  if @up_window < 0s or @down_window < 0s { return :negative_window }
   if @max_clock_skew < 0s { return :negative_clock_skew }
   if @up_step.can_stall() or @down_step.can_stall() { return :step_can_stall }
 

@@ -1,4 +1,4 @@
-import autoscale { Amount, Decision, Measurement, Metric, Policy, Reason, Settings }
+import autoscale { Amount, Decision, Measurement, Metric, Policy, Reason, Settings, State }
 
 pub type Signal = requests | queue | cpu
 
@@ -9,6 +9,7 @@ pub fn plain() -> Settings<Signal> {
     max: 100,
     metrics: [Metric { key: :requests, target: 10 }],
     tolerance_percent: 0,
+    down_window: 0s,
   }
 }
 
@@ -28,7 +29,7 @@ pub fn decide(
   current: Int,
   measurements: [Measurement<Signal>],
 ) -> Decision<Signal> {
-  Policy.new(settings).decide(measurements, current, noon)
+  Policy.new(settings).decide(State.new(), measurements, current, noon)
 }
 
 pub fn answer(decision: Decision<Signal>) -> (Int, Reason) { (decision.capacity, decision.reason) }
@@ -36,4 +37,26 @@ pub fn answer(decision: Decision<Signal>) -> (Int, Reason) { (decision.capacity,
 // The answer to one fresh measurement of the requests.
 pub fn under(settings: Settings<Signal>, current: Int, requests: Amount) -> (Int, Reason) {
   answer(decide(settings, current, [measured(:requests, requests)]))
+}
+
+// A caller that follows every recommendation at once.
+pub data Caller { policy: Policy<Signal>, capacity: Int, state: State }
+
+pub fn Caller.new(settings: Settings<Signal>, capacity: Int) -> Caller {
+  Caller { policy: Policy.new(settings), capacity, state: State.new() }
+}
+
+pub fn Caller.ask(
+  edit self,
+  after: Duration,
+  measurements: [Measurement<Signal>],
+) -> Decision<Signal> {
+  decision = @policy.decide(@state, measurements, @capacity, noon + after)
+  @state = decision.state
+  @capacity = decision.capacity
+  decision
+}
+
+pub fn Caller.sees(edit self, after: Duration, requests: Amount) -> (Int, Reason) {
+  answer(@ask(after, [measured(:requests, requests, after)]))
 }

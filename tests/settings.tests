@@ -39,6 +39,8 @@ test "the tolerance is from 0 to 99 percent" {
 test "no length of time can be negative" {
   expect refusal(with_second(Metric { key: :queue, target: 5, max_age: -1us }))
     == :negative_max_age(1)
+  expect refusal(Settings { ..plain(), up_window: -1us }) == :negative_window
+  expect refusal(Settings { ..plain(), down_window: -1us }) == :negative_window
   expect refusal(Settings { ..plain(), max_clock_skew: -1us }) == :negative_clock_skew
 }
 

@@ -1,4 +1,4 @@
-import autoscale { Amount, Demand, Measurement, Metric, Policy, Settings }
+import autoscale { Amount, Demand, Measurement, Metric, Policy, Settings, State }
 import ./helpers { Signal, answer, decide, measured, noon, plain, under, with_queue }
 
 test "the capacity follows the load" {
@@ -67,6 +67,6 @@ test "the largest load asks for the maximum" {
 test "text can name a metric" {
   policy =
     Policy.new(Settings<Text> { min: 1, max: 9, metrics: [Metric { key: "jobs", target: 2 }] })
-  decision = policy.decide([Measurement { key: "jobs", value: 7, at: noon }], 1, noon)
+  decision = policy.decide(State.new(), [Measurement { key: "jobs", value: 7, at: noon }], 1, noon)
   expect decision.demand == Demand { metric: "jobs", capacity: 4 }
 }
