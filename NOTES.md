@@ -6,7 +6,8 @@
   of it is starting, from when it grew and the start-up delay.
 - **Is an average also measured from the clamped capacity?** We say yes, since the spec says "every
   other rule". So 20 servers at 30%, under a maximum of 10, count as 10 servers at 30%. That
-  understates the load, and only the scale-down window keeps the next change from being too deep.
+  understates the load, and only the scale-down window and step limit keep the next change from being
+  too deep. Below the minimum, it overstates the load.
 - **Is a step limit for each call, or for a period of time?** We say each call, since the spec says
   "each change". A program that calls twice as often can move twice as fast.
 
@@ -30,3 +31,7 @@
 - The first call can scale up at once, whatever the scale-up window.
 - If the clock is set back, whatever was remembered from after the new time counts as happening now.
 - A state may be used with a different policy. A longer window doesn't bring back what was forgotten.
+- When a fleet shrinks, the units that are still starting are taken to go first.
+- An average counts as being over at least one unit, so one above 0 starts an empty fleet.
+- An average from within `max_clock_skew` after a change may be from before it, so it only asks for
+  what would be right either way.

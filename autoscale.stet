@@ -2,6 +2,7 @@
 
 pub module
 
+import ./rules/fleet { Fleet }
 import ./rules/limits
 import ./rules/settings as config
 import ./rules/steps
@@ -16,6 +17,7 @@ pub type Reason = limits.Reason
 pub type Settings<K: Owned> = config.Settings<K>
 pub type SettingsError = config.SettingsError
 pub type StepLimit = steps.StepLimit
+pub type Target = config.Target
 
 // Settings that have been checked. K is the type that names the metrics.
 pub type Policy<K: Owned> { pub readonly settings: Settings<K> }
@@ -26,9 +28,11 @@ pub fn Policy.new<K: Owned + Equal>(take settings: Settings<K>) -> Policy<K> fai
 }
 
 // What one call leaves for the next. Keep one for each fleet.
-pub type State { peaks: Window, troughs: Window }
+pub type State { peaks: Window, troughs: Window, fleet: Fleet }
 
-pub fn State.new() -> State { State { peaks: Window {}, troughs: Window {} } }
+pub fn State.new() -> State {
+  State { peaks: Window {}, troughs: Window {}, fleet: Fleet {} }
+}
 
 // Brings the history up to the present.
 fn State.advance<K: Owned>(edit self, settings: Settings<K>, current: Size, now: Moment) {
@@ -38,6 +42,7 @@ fn State.advance<K: Owned>(edit self, settings: Settings<K>, current: Size, now:
 
   @peaks.advance(now, settings.down_window)
   @troughs.advance(now, settings.up_window)
+  @fleet.advance(now, current, settings.lookback())
 }
 
 fn State.remember(edit self, situation: limits.Situation, now: Moment) {
@@ -59,12 +64,15 @@ pub data Decision<K: Owned> {
   demand: Demand<K>?,
   // The required metrics that had no usable measurement.
   missing: List<K>,
+  // How much of the current capacity is still starting.
+  starting: Size,
   // Pass this to the next call.
   state: State,
 }
 
 // Recommends a capacity. The measurements may be in any order, and each metric uses its newest
 // usable one.
+// `current` is all the capacity that has been ordered, including what's still starting.
 pub fn Policy.decide<K: Owned + Equal + Copy>(
   self,
   take state: State,
@@ -74,7 +82,7 @@ pub fn Policy.decide<K: Owned + Equal + Copy>(
 ) -> Decision<K> {
   clamped: Size = current.clamp(@settings.min, @settings.max)
   state.advance(@settings, clamped, now)
-  survey = tracking.survey(@settings, measurements, clamped, now)
+  survey = tracking.survey(@settings, measurements, state.fleet, clamped, now)
   situation = limits.Situation {
     current: clamped,
     demand: survey.hungriest?.capacity else clamped,
@@ -96,6 +104,7 @@ pub fn Policy.decide<K: Owned + Equal + Copy>(
     reason: proposal.reason,
     demand: survey.hungriest,
     missing: survey.missing,
+    starting: state.fleet.starting(now, @settings.startup_delay),
     state,
   }
 }

@@ -5,10 +5,22 @@ import ./steps { StepLimit }
 // which is an exact multiple of its target never rounds up to one unit too many.
 pub type Amount = Decimal(6)
 
+pub type Target =
+  // The metric is a total for the whole fleet, such as requests a second, and one unit should carry
+  // this much of it.
+  | per_unit(Amount)
+  // The metric is an average over the units that have started, such as CPU use, and should be this.
+  | average(Amount)
+
+pub fn Target.amount(self) -> Amount {
+  match self {
+    :per_unit(amount) | :average(amount) => amount
+  }
+}
+
 pub data Metric<K: Owned> {
   key: K,
-  // How much of the load one unit of capacity should carry.
-  target: Amount,
+  target: Target,
   // While a required metric has no usable measurement, capacity never falls. An optional one is
   // just left out.
   is_required: Bool = true,
@@ -22,6 +34,8 @@ pub data Settings<K: Owned> {
   metrics: List<Metric<K>>,
   // A load within this percentage of its target asks for no change.
   tolerance_percent: Int = 10,
+  // How long new capacity takes before it carries any load.
+  startup_delay: Duration = 0s,
   // Capacity rises no higher than the lowest demand within this long.
   up_window: Duration = 0s,
   // Capacity falls no lower than the highest demand within this long.
@@ -41,6 +55,7 @@ pub type SettingsError =
   | target_not_positive(Size)
   | negative_max_age(Size)
   | tolerance_out_of_range
+  | negative_startup_delay
   | negative_window
   | negative_clock_skew
   | step_can_stall
@@ -54,6 +69,7 @@ pub SettingsError is Shown {
       :target_not_positive(at) => "the target of metrics[{at}] must be above 0"
       :negative_max_age(at) => "the max_age of metrics[{at}] can't be negative"
       :tolerance_out_of_range => "tolerance_percent must be from 0 to 99"
+      :negative_startup_delay => "startup_delay can't be negative"
       :negative_window => "up_window and down_window can't be negative"
       :negative_clock_skew => "max_clock_skew can't be negative"
       :step_can_stall => "a step limit in percent must allow at least 1 unit"
@@ -65,6 +81,7 @@ pub SettingsError is Shown {
 pub fn Settings.problem<K: Owned + Equal>(self) -> SettingsError? {
   if @min > @max { return :min_above_max }
   if @metrics.is_empty() { return :no_metrics }
+  if @startup_delay < 0s { return :negative_startup_delay }
   if @up_window < 0s or @down_window < 0s { return :negative_window }
   if @max_clock_skew < 0s { return :negative_clock_skew }
   if @up_step.can_stall() or @down_step.can_stall() { return :step_can_stall }
@@ -73,10 +90,17 @@ pub fn Settings.problem<K: Owned + Equal>(self) -> SettingsError? {
   if not (0 <= @tolerance_percent < 100) { return :tolerance_out_of_range }
 
   for at, metric in @metrics {
-    if metric.target <= 0 { return :target_not_positive(at) }
+    if metric.target.amount() <= 0 { return :target_not_positive(at) }
     if metric.max_age < 0s { return :negative_max_age(at) }
     if @metrics[..at].any(earlier => earlier.key == metric.key) { return :duplicate_metric(at) }
   }
 
   none
+}
+
+// How far back the fleet's size matters: to a start-up delay before the oldest usable measurement.
+pub fn Settings.lookback(self) -> Duration {
+  var oldest = 0s
+  for metric in @metrics { oldest = max(oldest, metric.max_age) }
+  oldest + @max_clock_skew + @startup_delay
 }

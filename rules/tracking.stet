@@ -1,5 +1,6 @@
 // Target tracking: turns measurements into the capacity that they ask for.
-import ./settings { Amount, Metric, Settings }
+import ./fleet { Fleet, Headcount }
+import ./settings { Amount, Metric, Settings, Target }
 
 pub data Measurement<K: Owned> { key: K, value: Amount, at: Moment }
 
@@ -19,6 +20,7 @@ pub fn Survey.is_incomplete(self) -> Bool { @hungriest is none or not @missing.i
 pub fn survey<K: Owned + Equal + Copy>(
   settings: Settings<K>,
   measurements: [Measurement<K>],
+  fleet: Fleet,
   current: Size,
   now: Moment,
 ) -> Survey<K> {
@@ -29,7 +31,11 @@ pub fn survey<K: Owned + Equal + Copy>(
       continue
     }
 
-    capacity = track(measurement.value, metric.target, current, settings.tolerance_percent)
+    // If its clock is ahead, a measurement may be from before a change that it's dated after.
+    earliest = measurement.at - settings.max_clock_skew
+    headcount = fleet.headcount(earliest, min(measurement.at, now), settings.startup_delay)
+    load = load_of(measurement.value, metric.target, headcount)
+    capacity = track(load, metric.target.amount(), current, settings.tolerance_percent)
     if found.hungriest is some(demand) and demand.capacity >= capacity { continue }
     found.hungriest = Demand { metric: metric.key, capacity }
   }
@@ -60,11 +66,33 @@ fn supersedes<K: Owned>(a: Measurement<K>, b: Measurement<K>) -> Bool {
   a.at > b.at or (a.at == b.at and a.value > b.value)
 }
 
-fn track(value: Amount, target: Amount, current: Size, tolerance_percent: Int) -> Size {
-  load = i128(value.units)
+// The whole fleet's load is somewhere in this range, counted in an Amount's smallest units.
+data Load { least: i128, most: i128 }
+
+fn load_of(value: Amount, target: Target, headcount: Headcount) -> Load {
+  units = i128(value.units)
+  match target {
+    :per_unit(_) => Load { least: units, most: units }
+    // An average is over at least one unit, or nothing would have reported it.
+    :average(_) => Load {
+      least: units * max(headcount.fewest, 1),
+      most: units * max(headcount.most, 1),
+    }
+  }
+}
+
+// Asks for a change only if every load in the range calls for it.
+fn track(load: Load, target: Amount, current: Size, tolerance_percent: Int) -> Size {
   planned = i128(target.units) * current
-  if (load - planned).abs() * 100 <= planned * tolerance_percent { return current }
-  capacity_for(load, target)
+  if load.least * 100 > planned * (100 + tolerance_percent) {
+    return capacity_for(load.least, target)
+  }
+
+  if load.most * 100 < planned * (100 - tolerance_percent) {
+    return capacity_for(load.most, target)
+  }
+
+  current
 }
 
 // Rounds up, so that no unit is left over its target. A load that needs more than the largest Size

@@ -7,7 +7,7 @@ pub fn plain() -> Settings<Signal> {
   Settings {
     min: 2,
     max: 100,
-    metrics: [Metric { key: :requests, target: 10 }],
+    metrics: [Metric { key: :requests, target: :per_unit(10) }],
     tolerance_percent: 0,
     down_window: 0s,
   }
@@ -15,7 +15,7 @@ pub fn plain() -> Settings<Signal> {
 
 // Adds a queue, of which each server takes 5 jobs.
 pub fn with_queue() -> Settings<Signal> {
-  Settings { ..plain(), metrics: plain().metrics + [Metric { key: :queue, target: 5 }] }
+  Settings { ..plain(), metrics: plain().metrics + [Metric { key: :queue, target: :per_unit(5) }] }
 }
 
 pub const noon = Moment.from_seconds(1_800_014_400)

@@ -34,7 +34,7 @@ test "a negative value isn't taken for an idle fleet" {
 }
 
 test "an optional metric counts when it's there, and isn't waited for" {
-  queue = Metric<Signal> { key: :queue, target: 5, is_required: false }
+  queue = Metric<Signal> { key: :queue, target: :per_unit(5), is_required: false }
   settings = Settings { ..plain(), metrics: plain().metrics + [queue] }
   expect decide(settings, 10, [measured(:requests, 30), measured(:queue, 40)]).capacity == 8
 
@@ -45,7 +45,7 @@ test "an optional metric counts when it's there, and isn't waited for" {
 test "with no data at all nothing changes, even if every metric is optional" {
   settings = Settings {
     ..plain(),
-    metrics: [Metric { key: :queue, target: 5, is_required: false }],
+    metrics: [Metric { key: :queue, target: :per_unit(5), is_required: false }],
   }
 
   decision = decide(settings, 10, [])

@@ -20,14 +20,19 @@ test "there has to be a metric" {
 }
 
 test "a metric can't have two targets" {
-  expect refusal(with_second(Metric { key: :queue, target: 5 })) is none
-  expect refusal(with_second(Metric { key: :requests, target: 5 })) == :duplicate_metric(1)
+  expect refusal(with_second(Metric { key: :queue, target: :per_unit(5) })) is none
+  expect refusal(with_second(Metric { key: :requests, target: :per_unit(5) }))
+    == :duplicate_metric(1)
 }
 
 test "a target has to be above zero" {
-  expect refusal(with_second(Metric { key: :queue, target: 0.000001 })) is none
-  expect refusal(with_second(Metric { key: :queue, target: each(0, -1) }))
+  expect refusal(with_second(Metric { key: :queue, target: :per_unit(0.000001) })) is none
+  expect refusal(with_second(Metric { key: :queue, target: :per_unit(each(0, -1)) }))
     == :target_not_positive(1)
+}
+
+test "so does the target of an average" {
+  expect refusal(with_second(Metric { key: :cpu, target: :average(0) })) == :target_not_positive(1)
 }
 
 test "the tolerance is from 0 to 99 percent" {
@@ -37,8 +42,9 @@ test "the tolerance is from 0 to 99 percent" {
 }
 
 test "no length of time can be negative" {
-  expect refusal(with_second(Metric { key: :queue, target: 5, max_age: -1us }))
+  expect refusal(with_second(Metric { key: :queue, target: :per_unit(5), max_age: -1us }))
     == :negative_max_age(1)
+  expect refusal(Settings { ..plain(), startup_delay: -1us }) == :negative_startup_delay
   expect refusal(Settings { ..plain(), up_window: -1us }) == :negative_window
   expect refusal(Settings { ..plain(), down_window: -1us }) == :negative_window
   expect refusal(Settings { ..plain(), max_clock_skew: -1us }) == :negative_clock_skew

@@ -9,8 +9,11 @@ test "the capacity follows the load" {
 
 test "demand is rounded up, and an exact multiple isn't" {
   expect under(plain(), 10, 40.000001) == (5, :scale_down)
-  expect under(Settings { ..plain(), metrics: [Metric { key: :requests, target: 0.7 }] }, 2, 4.9)
-    == (7, :scale_up)
+  expect under(
+    Settings { ..plain(), metrics: [Metric { key: :requests, target: :per_unit(0.7) }] },
+    2,
+    4.9,
+  ) == (7, :scale_up)
 }
 
 test "a load within the tolerance changes nothing" {
@@ -59,14 +62,18 @@ test "a fleet can shrink to nothing and start again" {
 }
 
 test "the largest load asks for the maximum" {
-  metrics = [Metric<Signal> { key: :requests, target: 0.000001 }]
+  metrics = [Metric<Signal> { key: :requests, target: :per_unit(0.000001) }]
   expect under(Settings { ..plain(), metrics }, 10, Amount.units(Int.max_value()))
     == (100, :maximum)
 }
 
 test "text can name a metric" {
-  policy =
-    Policy.new(Settings<Text> { min: 1, max: 9, metrics: [Metric { key: "jobs", target: 2 }] })
+  policy = Policy.new(Settings<Text> {
+    min: 1,
+    max: 9,
+    metrics: [Metric { key: "jobs", target: :per_unit(2) }],
+  })
+
   decision = policy.decide(State.new(), [Measurement { key: "jobs", value: 7, at: noon }], 1, noon)
   expect decision.demand == Demand { metric: "jobs", capacity: 4 }
 }

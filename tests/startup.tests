@@ -1,0 +1,86 @@
+import autoscale { Amount, Metric, Settings }
+import ./helpers { Caller, Signal, answer, decide, measured, plain }
+
+// Servers should be 60% busy, and take three minutes to start.
+fn by_cpu() -> Settings<Signal> {
+  Settings {
+    ..plain(),
+    metrics: [Metric { key: :cpu, target: :average(60) }],
+    startup_delay: 3m,
+    max_clock_skew: 0s,
+  }
+}
+
+// Returns the recommendation, and how much was starting.
+fn at_cpu(edit caller: Caller, after: Duration, percent: Amount) -> (Int, Int) {
+  decision = caller.ask(after, [measured(:cpu, percent, after)])
+  (decision.capacity, decision.starting)
+}
+
+test "an average scales the capacity in proportion" {
+  expect answer(decide(by_cpu(), 10, [measured(:cpu, 90)])) == (15, :scale_up)
+  expect answer(decide(by_cpu(), 10, [measured(:cpu, 31)])) == (6, :scale_down)
+}
+
+test "capacity that's starting isn't ordered again" {
+  var caller = Caller.new(by_cpu(), 10)
+  expect at_cpu(edit caller, 0s, 90) == (15, 0)
+  expect at_cpu(edit caller, 1m, 90) == (15, 5)
+  expect at_cpu(edit caller, 3m - 1us, 90) == (15, 5)
+  expect at_cpu(edit caller, 3m, 90) == (23, 0)
+}
+
+test "more load during start-up orders just the difference, which starts in its own time" {
+  var caller = Caller.new(by_cpu(), 10)
+  expect at_cpu(edit caller, 0s, 90) == (15, 0)
+  expect at_cpu(edit caller, 1m, 102) == (17, 5)
+  expect at_cpu(edit caller, 2m, 102) == (17, 7)
+  expect at_cpu(edit caller, 3m, 68) == (17, 2)
+  expect at_cpu(edit caller, 4m, 60) == (17, 0)
+}
+
+test "a total counts what's starting too" {
+  var caller = Caller.new(Settings { ..plain(), startup_delay: 3m }, 10)
+  expect caller.sees(0s, 150) == (15, :scale_up)
+  expect caller.sees(1m, 150) == (15, :on_target)
+}
+
+test "capacity that starts early isn't taken away again" {
+  var caller = Caller.new(by_cpu(), 10)
+  expect at_cpu(edit caller, 0s, 90) == (15, 0)
+  expect at_cpu(edit caller, 1m, 60) == (15, 5)
+}
+
+test "an order is cut if the load goes away" {
+  var caller = Caller.new(by_cpu(), 10)
+  expect at_cpu(edit caller, 0s, 90) == (15, 0)
+  expect at_cpu(edit caller, 1m, 48) == (12, 5)
+  expect at_cpu(edit caller, 2m, 72) == (12, 2)
+}
+
+test "a measurement that's passed again doesn't scale again" {
+  (percent, wanted) = each((Amount(90), 15), (Amount(30), 5))
+  var caller = Caller.new(Settings { ..by_cpu(), startup_delay: each(0s, 30s) }, 10)
+  for after in [0s, 0s, 1m, 2m] {
+    expect caller.ask(after, [measured(:cpu, percent)]).capacity == wanted
+  }
+}
+
+test "nor does one from a clock that's ahead" {
+  (percent, wanted) = each((Amount(90), 15), (Amount(30), 5))
+  var caller = Caller.new(Settings { ..by_cpu(), startup_delay: 0s, max_clock_skew: 5s }, 10)
+  for after in [0s, 1s, 1m] {
+    expect caller.ask(after, [measured(:cpu, percent, 5s)]).capacity == wanted
+  }
+}
+
+test "a recommendation that wasn't followed isn't counted as starting" {
+  var caller = Caller.new(by_cpu(), 10)
+  expect at_cpu(edit caller, 0s, 90) == (15, 0)
+  caller.capacity = 10
+  expect at_cpu(edit caller, 1m, 90) == (15, 0)
+}
+
+test "an average can start an empty fleet" {
+  expect decide(Settings { ..by_cpu(), min: 0 }, 0, [measured(:cpu, 90)]).capacity == 2
+}
