@@ -1,0 +1,187 @@
+// Compares the package with a slow model, which forgets nothing and counts in whole seconds.
+import autoscale { Amount, Metric, Settings, StepLimit }
+import ./helpers { Caller, Signal, measured }
+
+// Small ranges make ties and exact boundaries common.
+type Few = Int where 0 <= it <= 4
+type Positive = Int where 1 <= it <= 4
+type Capacity = Int where -1 <= it <= 26
+type Load = Int where 0 <= it <= 12
+
+data Rule { target: Positive, is_average: Bool, is_required: Bool, max_age: Few }
+type Limit = unlimited | units(Few) | quarters(Few, Positive)
+
+data Setup {
+  min: Few,
+  room: Int where 0 <= it <= 20,
+  requests: Rule,
+  queue: Rule?,
+  tolerance_tenths: Few,
+  startup_delay: Few,
+  up_window: Few,
+  down_window: Few,
+  up_step: Limit,
+  down_step: Limit,
+  skew: Int where 0 <= it <= 2,
+}
+
+data Reading { key: Signal, value: Int where -1 <= it <= 30, age: Int where -3 <= it <= 5 }
+
+// `resized` is a capacity that somebody set by hand. `load` is a fresh measurement of the requests.
+data Call { wait: Positive, resized: Capacity?, load: Load?, others: List<Reading> }
+
+fn Call.readings(self) -> List<Reading> {
+  value = @load else return @others
+  @others + [Reading { key: :requests, value, age: 0 }]
+}
+
+fn Setup.rules(self) -> List<(Signal, Rule)> {
+  if @queue is some(queue) {
+    [(:requests, @requests), (:queue, queue)]
+  } else {
+    [(:requests, @requests)]
+  }
+}
+
+fn Limit.step(self) -> StepLimit {
+  match self {
+    :unlimited => :unlimited
+    :units(units) => :units(units)
+    :quarters(quarters, at_least) => :percent(quarters * 25, at_least)
+  }
+}
+
+fn Setup.settings(self) -> Settings<Signal> {
+  Settings {
+    min: @min,
+    max: @min + @room,
+    metrics: @rules().map(((key, rule)) => Metric<Signal> {
+      key,
+      target: if rule.is_average {
+        :average(Amount(rule.target))
+      } else {
+        :per_unit(Amount(rule.target))
+      },
+      is_required: rule.is_required,
+      max_age: rule.max_age * 1s,
+    }),
+    tolerance_percent: @tolerance_tenths * 10,
+    startup_delay: @startup_delay * 1s,
+    up_window: @up_window * 1s,
+    down_window: @down_window * 1s,
+    up_step: @up_step.step(),
+    down_step: @down_step.step(),
+    max_clock_skew: @skew * 1s,
+  }
+}
+
+// Each list holds a time and a capacity.
+data Model {
+  setup: Setup,
+  sizes: List<(Int, Int)> = [],
+  peaks: List<(Int, Int)> = [],
+  troughs: List<(Int, Int)> = [],
+}
+
+fn Model.ordered(self, second: Int) -> Int {
+  (@sizes.first_where(size => size.0 >= second) else panic("that's in the future")).1
+}
+
+fn Model.ready(self, second: Int) -> Int {
+  var ready = @ordered(second)
+  for ago in 0..@setup.startup_delay { ready = min(ready, @ordered(second - ago)) }
+  ready
+}
+
+// Tries every number of units that could have been reporting, and takes the smallest change.
+fn Model.wanted(self, rule: Rule, reading: Reading, now: Int) -> Int {
+  current = @ordered(now)
+  taken = now - reading.age
+  var answers = List<Int>()
+  for second in (taken - @setup.skew)..=min(taken, now) {
+    for units in @ready(second)..=@ordered(second) {
+      load = reading.value * (if rule.is_average { max(units, 1) } else { 1 })
+      planned = rule.target * current
+      is_close = (load - planned).abs() * 10 <= planned * @setup.tolerance_tenths
+      answers.push(if is_close { current } else { load.ceil_div(rule.target) })
+    }
+  }
+
+  answers.sort()
+  current.clamp(answers[0], answers[answers.size - 1])
+}
+
+fn Limit.allows(self, change: Int, current: Int) -> Bool {
+  match self {
+    :unlimited => true
+    :units(units) => change <= units
+    :quarters(quarters, at_least) => change <= at_least or change * 4 <= current * quarters
+  }
+}
+
+fn within(history: [(Int, Int)], now: Int, window: Int) -> List<Int> {
+  history.filter(entry => window > 0 and now - entry.0 <= window).map(entry => entry.1)
+}
+
+data Outcome { capacity: Int, demand: Int?, missing: List<Signal>, starting: Int }
+
+fn Model.decide(edit self, readings: [Reading], capacity: Int, now: Int) -> Outcome {
+  setup = @setup
+  current = capacity.clamp(setup.min, setup.min + setup.room)
+  if @sizes.is_empty() { @peaks.push((now, current)) }
+  @sizes.push((now, current))
+
+  var demands = List<Int>(), missing = List<Signal>()
+  for (key, rule) in setup.rules() {
+    usable = readings.filter(
+      it => it.key == key and it.value >= 0 and -setup.skew <= it.age <= rule.max_age
+    )
+    if usable.max_by(it => (-it.age, it.value)) is some(reading) {
+      demands.push(@wanted(rule, reading, now))
+    } else if rule.is_required {
+      missing.push(key)
+    }
+  }
+
+  demand = demands.max() else current
+  is_blind = demands.is_empty() or not missing.is_empty()
+  ceilings = within(@troughs, now, setup.up_window) + [demand, setup.min + setup.room]
+  floors = within(@peaks, now, setup.down_window) + [demand, setup.min]
+
+  // Moves one unit at a time, for as long as every rule allows it.
+  var next = current
+  while ceilings.all(it => next < it) and setup.up_step.allows(next + 1 - current, current) {
+    next += 1
+  }
+
+  while not is_blind
+      and floors.all(it => next > it)
+      and setup.down_step.allows(current - next + 1, current) {
+    next -= 1
+  }
+
+  @peaks.push((now, if is_blind { max(demand, current) } else { demand }))
+  if not is_blind or demand > current { @troughs.push((now, demand)) }
+  Outcome { capacity: next, demand: demands.max(), missing, starting: current - @ready(now) }
+}
+
+test "every decision agrees with the model" (setup: Setup, calls: List<Call>) {
+  var caller = Caller.new(setup.settings(), 5), model = Model { setup }, now = 0
+  for call in calls {
+    now += call.wait
+    if call.resized is some(capacity) { caller.capacity = capacity }
+    readings = call.readings()
+    expected = model.decide(readings, caller.capacity, now)
+
+    decision = caller.ask(
+      now * 1s,
+      readings.map(it => measured(it.key, Amount(it.value), (now - it.age) * 1s)),
+    )
+    expect expected == Outcome {
+      capacity: decision.capacity,
+      demand: decision.demand?.capacity,
+      missing: decision.missing,
+      starting: decision.starting,
+    }
+  }
+}
