@@ -2,6 +2,7 @@
 
 pub module
 
+import json { Json }
 import ./rules/fleet { Fleet }
 import ./rules/limits
 import ./rules/settings as config
@@ -29,6 +30,9 @@ pub fn Policy.new<K: Owned + Equal>(take settings: Settings<K>) -> Policy<K> fai
 
 // What one call leaves for the next. Keep one for each fleet.
 pub type State { peaks: Window, troughs: Window, fleet: Fleet }
+
+// A program that exits between calls can save its state.
+pub State is Json
 
 pub fn State.new() -> State {
   State { peaks: Window {}, troughs: Window {}, fleet: Fleet {} }
