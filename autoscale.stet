@@ -2,11 +2,14 @@
 
 pub module
 
+must not panic
+
 import json { Json }
 import ./rules/fleet { Fleet }
 import ./rules/limits
 import ./rules/settings as config
 import ./rules/steps
+import ./rules/terms { is_valid, lacks_required_data, permits, within_bounds }
 import ./rules/tracking
 import ./rules/window { Window }
 
@@ -21,9 +24,13 @@ pub type StepLimit = steps.StepLimit
 pub type Target = config.Target
 
 // Settings that have been checked. K is the type that names the metrics.
-pub type Policy<K: Owned> { pub readonly settings: Settings<K> }
+pub type Policy<K: Owned + Equal> { pub readonly settings: Settings<K> }
+  claim is_valid(@settings)
 
-pub fn Policy.new<K: Owned + Equal>(take settings: Settings<K>) -> Policy<K> fails SettingsError {
+pub fn Policy.new(take settings: Settings<K>) -> Policy<K> fails SettingsError {
+  claim succeeds == is_valid(old settings)
+  claim if succeeds { identical(result.settings, old settings) }
+
   if settings.problem() is some(problem) { fail problem }
   Policy { settings }
 }
@@ -84,6 +91,13 @@ pub fn Policy.decide<K: Owned + Equal + Copy>(
   current: Int,
   now: Moment,
 ) -> Decision<K> {
+  spec from = within_bounds(@settings, current)
+
+  claim @settings.min <= result.capacity <= @settings.max
+  claim if lacks_required_data(@settings, measurements, now) { result.capacity >= from }
+  claim permits(@settings.up_step, from, result.capacity - from)
+  claim permits(@settings.down_step, from, from - result.capacity)
+
   clamped: Size = current.clamp(@settings.min, @settings.max)
   state.advance(@settings, clamped, now)
   survey = tracking.survey(@settings, measurements, state.fleet, clamped, now)

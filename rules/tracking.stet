@@ -1,6 +1,7 @@
 // Target tracking: turns measurements into the capacity that they ask for.
 import ./fleet { Fleet, Headcount }
 import ./settings { Amount, Metric, Settings, Target }
+import ./terms { is_measured, is_usable, is_valid, lacks_required_data }
 
 pub data Measurement<K: Owned> { key: K, value: Amount, at: Moment }
 
@@ -24,6 +25,10 @@ pub fn survey<K: Owned + Equal + Copy>(
   current: Size,
   now: Moment,
 ) -> Survey<K> {
+  proved require is_valid(settings) and not fleet.spans.is_empty()
+
+  claim lacks_required_data(settings, measurements, now) == not result.missing.is_empty()
+
   var found = Survey<K> {}
   for metric in settings.metrics {
     measurement = newest(metric, measurements, now, settings.max_clock_skew) else {
@@ -49,6 +54,9 @@ fn newest<K: Owned + Equal + Copy>(
   now: Moment,
   max_clock_skew: Duration,
 ) -> Measurement<K>? {
+  claim (result is not none) == is_measured(metric, measurements, now, max_clock_skew)
+  claim if result is some(found) { is_usable(found, metric, now, max_clock_skew) }
+
   var best: Measurement<K>? = none
   for measurement in measurements {
     // Monitoring systems report "unknown" as -1, which mustn't be taken for an idle fleet.
@@ -67,9 +75,14 @@ fn supersedes<K: Owned>(a: Measurement<K>, b: Measurement<K>) -> Bool {
 }
 
 // The whole fleet's load is somewhere in this range, counted in an Amount's smallest units.
-data Load { least: i128, most: i128 }
+data Load { least: LoadUnits, most: LoadUnits }
+
+// The largest Amount times the largest Size.
+type LoadUnits = i128 where 0 <= it <= 1 << 119
 
 fn load_of(value: Amount, target: Target, headcount: Headcount) -> Load {
+  require value >= 0
+
   units = i128(value.units)
   match target {
     :per_unit(_) => Load { least: units, most: units }
@@ -83,6 +96,8 @@ fn load_of(value: Amount, target: Target, headcount: Headcount) -> Load {
 
 // Asks for a change only if every load in the range calls for it.
 fn track(load: Load, target: Amount, current: Size, tolerance_percent: Int) -> Size {
+  require target > 0 and 0 <= tolerance_percent < 100
+
   planned = i128(target.units) * current
   if load.least * 100 > planned * (100 + tolerance_percent) {
     return capacity_for(load.least, target)
@@ -97,8 +112,8 @@ fn track(load: Load, target: Amount, current: Size, tolerance_percent: Int) -> S
 
 // Rounds up, so that no unit is left over its target. A load that needs more than the largest Size
 // asks for that, which no maximum can exceed.
-fn capacity_for(load: i128, target: Amount) -> Size {
-  require load >= 0 and target > 0
+fn capacity_for(load: LoadUnits, target: Amount) -> Size {
+  require target > 0
 
   needed = load.div_round(target.units, :ceiling) else never
   Size(min(needed, Size.largest()))
