@@ -9,7 +9,7 @@ import ./rules/fleet { Fleet }
 import ./rules/limits
 import ./rules/settings as config
 import ./rules/steps
-import ./rules/terms { is_valid, lacks_required_data, permits, within_bounds }
+import ./rules/terms { is_valid, is_within, lacks_required_data, permits, within_bounds }
 import ./rules/tracking
 import ./rules/window { Window }
 
@@ -43,6 +43,11 @@ pub State is Json
 
 pub fn State.new() -> State {
   State { peaks: Window {}, troughs: Window {}, fleet: Fleet {} }
+}
+
+// Whether a demand at least this high is remembered, from this time or later.
+pub spec fn State.remembers(self, since: Moment, demand: Int) -> Bool {
+  @peaks.covers(since, demand)
 }
 
 // Brings the history up to the present.
@@ -97,6 +102,19 @@ pub fn Policy.decide<K: Owned + Equal + Copy>(
   claim if lacks_required_data(@settings, measurements, now) { result.capacity >= from }
   claim permits(@settings.up_step, from, result.capacity - from)
   claim permits(@settings.down_step, from, from - result.capacity)
+
+  // This call's demand is a floor for any fall, and stays one for as long as it's in the window.
+  claim if result.demand is some(demand) {
+    result.capacity >= min(from, demand.capacity) and result.state.remembers(now, demand.capacity)
+  }
+
+  claim every since: Moment {
+    every demand: Int {
+      if (old state).remembers(since, demand) and is_within(@settings.down_window, since, now) {
+        result.capacity >= min(from, demand) and result.state.remembers(since, demand)
+      }
+    }
+  }
 
   clamped: Size = current.clamp(@settings.min, @settings.max)
   state.advance(@settings, clamped, now)

@@ -69,3 +69,8 @@ pub spec fn permits(limit: StepLimit, from: Int, change: Int) -> Bool {
     :percent(percent, at_least) => change <= at_least or change * 100 <= from * percent
   }
 }
+
+// A window of 0 is turned off.
+pub spec fn is_within(window: Duration, since: Moment, now: Moment) -> Bool {
+  window > 0s and 0 <= now.micros() - since.micros() <= window.micros()
+}

@@ -6,6 +6,11 @@ pub data Sample { at: Moment, demand: Size }
 // newer one beats, so it never holds the same demand twice, and a steady load takes one sample.
 pub data Window { samples: List<Sample> = [] }
 
+// Whether this holds a demand at least this high, from this time or later.
+pub spec fn Window.covers(self, since: Moment, demand: Int) -> Bool {
+  any sample in @samples { sample.at >= since and sample.demand >= demand }
+}
+
 // Forgets the samples that are more than `span` old. A span of 0 forgets them all.
 pub fn Window.advance(edit self, now: Moment, span: Duration) {
   // If the clock was set back, a sample from "the future" gets one more span from now. Dropping it
