@@ -9,7 +9,7 @@ import ./rules/fleet { Fleet }
 import ./rules/limits
 import ./rules/settings as config
 import ./rules/steps
-import ./rules/terms { is_valid, is_within, lacks_required_data, permits, within_bounds }
+import ./rules/terms { carries, is_valid, is_within, lacks_required_data, permits, within_bounds }
 import ./rules/tracking
 import ./rules/window { Window }
 
@@ -102,6 +102,27 @@ pub fn Policy.decide<K: Owned + Equal + Copy>(
   claim if lacks_required_data(@settings, measurements, now) { result.capacity >= from }
   claim permits(@settings.up_step, from, result.capacity - from)
   claim permits(@settings.down_step, from, from - result.capacity)
+
+  // Scaling down never overloads what's left.
+  claim if result.capacity < from {
+    every metric in @settings.metrics {
+      carries(result.capacity, metric, measurements, now, @settings.max_clock_skew)
+    }
+  }
+
+  // Nothing is ordered beyond the demand. With no window, only a bound or a step limit keeps the
+  // capacity from reaching it, or on the way down, missing data.
+  claim result.capacity <= max(from, result.demand?.capacity else from)
+  claim if result.demand is some(demand) and @settings.up_window == 0s {
+    result.capacity >= min(demand.capacity, @settings.max)
+      or not permits(@settings.up_step, from, result.capacity + 1 - from)
+  }
+
+  claim if result.demand is some(demand) and @settings.down_window == 0s {
+    result.capacity <= max(demand.capacity, @settings.min)
+      or not permits(@settings.down_step, from, from - result.capacity + 1)
+      or lacks_required_data(@settings, measurements, now)
+  }
 
   // This call's demand is a floor for any fall, and stays one for as long as it's in the window.
   claim if result.demand is some(demand) {

@@ -52,6 +52,34 @@ pub spec fn is_measured<K: Owned + Equal>(
   any measurement in measurements { is_usable(measurement, metric, now, max_clock_skew) }
 }
 
+pub spec fn is_newest<K: Owned + Equal>(
+  measurement: Measurement<K>,
+  metric: Metric<K>,
+  measurements: [Measurement<K>],
+  now: Moment,
+  max_clock_skew: Duration,
+) -> Bool {
+  is_usable(measurement, metric, now, max_clock_skew) and every other in measurements {
+    if is_usable(other, metric, now, max_clock_skew) { other.at <= measurement.at }
+  }
+}
+
+// Whether this capacity keeps a total's newest measurement at or under its target.
+pub spec fn carries<K: Owned + Equal>(
+  capacity: Int,
+  metric: Metric<K>,
+  measurements: [Measurement<K>],
+  now: Moment,
+  max_clock_skew: Duration,
+) -> Bool {
+  every measurement in measurements {
+    if metric.target is :per_unit(_)
+        and is_newest(measurement, metric, measurements, now, max_clock_skew) {
+      measurement.value.units <= target_units(metric) * capacity
+    }
+  }
+}
+
 pub spec fn lacks_required_data<K: Owned + Equal>(
   settings: Settings<K>,
   measurements: [Measurement<K>],

@@ -1,7 +1,7 @@
 // Target tracking: turns measurements into the capacity that they ask for.
 import ./fleet { Fleet, Headcount }
 import ./settings { Amount, Metric, Settings, Target }
-import ./terms { is_measured, is_usable, is_valid, lacks_required_data }
+import ./terms { carries, is_measured, is_newest, is_usable, is_valid, lacks_required_data }
 
 pub data Measurement<K: Owned> { key: K, value: Amount, at: Moment }
 
@@ -28,24 +28,63 @@ pub fn survey<K: Owned + Equal + Copy>(
   proved require is_valid(settings) and not fleet.spans.is_empty()
 
   claim lacks_required_data(settings, measurements, now) == not result.missing.is_empty()
+  claim if result.asks() < current {
+    every metric in settings.metrics {
+      carries(result.asks(), metric, measurements, now, settings.max_clock_skew)
+    }
+  }
 
   var found = Survey<K> {}
-  for metric in settings.metrics {
-    measurement = newest(metric, measurements, now, settings.max_clock_skew) else {
+  for at, metric in settings.metrics {
+    invariant if found.asks() < current {
+      every done in settings.metrics[..at] {
+        carries(found.asks(), done, measurements, now, settings.max_clock_skew)
+      }
+    }
+
+    capacity = demand_of(metric, settings, measurements, fleet, current, now) else {
       if metric.is_required { found.missing.push(metric.key) }
       continue
     }
 
-    // If its clock is ahead, a measurement may be from before a change that it's dated after.
-    earliest = measurement.at - settings.max_clock_skew
-    headcount = fleet.headcount(earliest, min(measurement.at, now), settings.startup_delay)
-    load = load_of(measurement.value, metric.target, headcount)
-    capacity = track(load, metric.target.amount(), current, settings.tolerance_percent)
     if found.hungriest is some(demand) and demand.capacity >= capacity { continue }
     found.hungriest = Demand { metric: metric.key, capacity }
   }
 
   found
+}
+
+spec fn Survey.asks(self) -> Int { @hungriest?.capacity else 0 }
+
+// Returns none if the metric has no usable measurement.
+fn demand_of<K: Owned + Equal + Copy>(
+  metric: Metric<K>,
+  settings: Settings<K>,
+  measurements: [Measurement<K>],
+  fleet: Fleet,
+  current: Size,
+  now: Moment,
+) -> Size? {
+  proved require is_valid(settings) and metric.target.amount() > 0 and not fleet.spans.is_empty()
+
+  claim (result is not none) == is_measured(metric, measurements, now, settings.max_clock_skew)
+  claim if result is some(capacity) and capacity < current {
+    carries(capacity, metric, measurements, now, settings.max_clock_skew)
+  }
+
+  measurement = try newest(metric, measurements, now, settings.max_clock_skew)
+
+  prove every other in measurements {
+    if is_newest(other, metric, measurements, now, settings.max_clock_skew) {
+      other.value <= measurement.value
+    }
+  }
+
+  // If its clock is ahead, a measurement may be from before a change that it's dated after.
+  earliest = measurement.at - settings.max_clock_skew
+  headcount = fleet.headcount(earliest, min(measurement.at, now), settings.startup_delay)
+  load = load_of(measurement.value, metric.target, headcount)
+  track(load, metric.target.amount(), current, settings.tolerance_percent)
 }
 
 fn newest<K: Owned + Equal + Copy>(
@@ -55,7 +94,15 @@ fn newest<K: Owned + Equal + Copy>(
   max_clock_skew: Duration,
 ) -> Measurement<K>? {
   claim (result is not none) == is_measured(metric, measurements, now, max_clock_skew)
-  claim if result is some(found) { is_usable(found, metric, now, max_clock_skew) }
+  claim if result is some(found) {
+    is_usable(found, metric, now, max_clock_skew) and measurements.has(found)
+  }
+
+  claim every other in measurements {
+    if is_usable(other, metric, now, max_clock_skew) {
+      result is some(found) and not supersedes(other, found)
+    }
+  }
 
   var best: Measurement<K>? = none
   for measurement in measurements {
@@ -97,6 +144,8 @@ fn load_of(value: Amount, target: Target, headcount: Headcount) -> Load {
 // Asks for a change only if every load in the range calls for it.
 fn track(load: Load, target: Amount, current: Size, tolerance_percent: Int) -> Size {
   require target > 0 and 0 <= tolerance_percent < 100
+
+  claim if result < current { load.most <= target.units * result }
 
   planned = i128(target.units) * current
   if load.least * 100 > planned * (100 + tolerance_percent) {
