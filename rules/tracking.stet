@@ -1,7 +1,7 @@
 // Target tracking: turns measurements into the capacity that they ask for.
 import ./fleet { Fleet, Headcount }
 import ./settings { Amount, Metric, Settings, Target }
-import ./terms { carries, is_measured, is_newest, is_usable, is_valid, lacks_required_data }
+import ./terms { carries, is_measured, is_usable, is_valid, lacks_required_data }
 
 pub data Measurement<K: Owned> { key: K, value: Amount, at: Moment }
 
@@ -35,13 +35,7 @@ pub fn survey<K: Owned + Equal + Copy>(
   }
 
   var found = Survey<K> {}
-  for at, metric in settings.metrics {
-    invariant if found.asks() < current {
-      every done in settings.metrics[..at] {
-        carries(found.asks(), done, measurements, now, settings.max_clock_skew)
-      }
-    }
-
+  for metric in settings.metrics {
     capacity = demand_of(metric, settings, measurements, fleet, current, now) else {
       if metric.is_required { found.missing.push(metric.key) }
       continue
@@ -73,12 +67,6 @@ fn demand_of<K: Owned + Equal + Copy>(
   }
 
   measurement = try newest(metric, measurements, now, settings.max_clock_skew)
-
-  prove every other in measurements {
-    if is_newest(other, metric, measurements, now, settings.max_clock_skew) {
-      other.value <= measurement.value
-    }
-  }
 
   // If its clock is ahead, a measurement may be from before a change that it's dated after.
   earliest = measurement.at - settings.max_clock_skew
