@@ -67,6 +67,12 @@ test "the largest load asks for the maximum" {
     == (100, :maximum)
 }
 
+test "a float converts to an Amount, unless it isn't a number" {
+  load = Amount.from_float(0.1 * 3.0 * 100.0, :half_even) else panic("that's finite")
+  expect under(plain(), 10, load) == (3, :scale_down)
+  expect Amount.from_float(0.0 / 0.0, :half_even) is none
+}
+
 test "text can name a metric" {
   policy = Policy.new(Settings<Text> {
     min: 1,
