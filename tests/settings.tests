@@ -58,3 +58,19 @@ test "a step limit in percent has to let a small fleet move" {
 test "a refusal says which metric is wrong" {
   expect "{SettingsError.target_not_positive(1)}" == "the target of metrics[1] must be above 0"
 }
+
+test "each refusal says what to change" {
+  (problem, message) = each(
+    (SettingsError.min_above_max, "min is above max"),
+    (:no_metrics, "there must be at least one metric"),
+    (:duplicate_metric(2), "metrics[2] has the same key as an earlier metric"),
+    (:negative_max_age(3), "the max_age of metrics[3] can't be negative"),
+    (:tolerance_out_of_range, "tolerance_percent must be from 0 to 99"),
+    (:negative_startup_delay, "startup_delay can't be negative"),
+    (:negative_window, "up_window and down_window can't be negative"),
+    (:negative_clock_skew, "max_clock_skew can't be negative"),
+    (:step_can_stall, "a step limit in percent must allow at least 1 unit"),
+  )
+
+  expect "{problem}" == message
+}
