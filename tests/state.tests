@@ -46,3 +46,31 @@ test "the state doesn't grow with time" {
     expect json.encode(caller.state).size < 1000
   }
 }
+
+// The number of demands and fleet sizes that a state holds.
+fn entries(state: State) -> Int {
+  saved = json.encode(state)
+  saved.count(`"at"`) + saved.count(`"until"`)
+}
+
+test "a steady load adds nothing to the state, however often it's seen" {
+  (measures, wait) = each((true, 1s), (true, 0s), (true, -1s), (false, 1s))
+  var caller = Caller.new(with_history(), 10)
+  for call in 0..100 {
+    after = wait * call
+    _ = caller.ask(after, if measures { [measured(:cpu, 60, after)] } else { [] })
+
+    // It holds a peak and the fleet's size, and a trough if there was data.
+    expect entries(caller.state) == if measures { 3 } else { 2 }
+  }
+}
+
+test "once a burst is over, the state is as small as it was before" {
+  var caller = Caller.new(with_history(), 10)
+  for second in 0..1000 {
+    percent = if second < 200 { 300 - second } else { 60 }
+    _ = caller.ask(second * 1s, [measured(:cpu, Amount(percent), second * 1s)])
+  }
+
+  expect entries(caller.state) == 3
+}
