@@ -30,6 +30,8 @@
 - A window holds a change back, and never starts one.
 - The first call can scale up at once, whatever the scale-up window.
 - If the clock is set back, whatever was remembered from after the new time counts as happening now.
+  An average that's dated no later than that could be of any size that the fleet has had from its
+  date until just after the clock changed, so it only asks for what would be right for them all.
 - A state may be used with a different policy. A longer window doesn't bring back what was forgotten.
 - When a fleet shrinks, the units that are still starting are taken to go first.
 - An average counts as being over at least one unit, so one above 0 starts an empty fleet.

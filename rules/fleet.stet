@@ -5,8 +5,12 @@
 // change is dated to the call before the one that saw it, which is the call that recommended it.
 pub data Span { until: Moment, capacity: Size }
 
-// The spans are in order of time. The first reaches back forever, and the last forward.
-pub data Fleet { spans: List<Span> = [] }
+pub data Fleet {
+  // These are in order of time. The first reaches back forever, and the last forward.
+  spans: List<Span> = [],
+  // The time that the clock was last set back to.
+  set_back_to: Moment? = none,
+}
 
 // Limits on how many units were carrying load. One may start sooner than the delay says, so `most`
 // counts all that were ordered.
@@ -14,6 +18,8 @@ pub data Headcount { fewest: Size, most: Size }
 
 // Records the current capacity, and forgets the spans that ended more than `memory` ago.
 pub fn Fleet.advance(edit self, now: Moment, capacity: Size, memory: Duration) {
+  if @spans.last() is some(last) and last.until > now { @set_back_to = now }
+
   // The `min` keeps the spans in order if the clock was set back.
   @spans = @spans
     .filter(span => now - span.until <= memory)
@@ -32,12 +38,16 @@ pub fn Fleet.headcount(
 ) -> Headcount {
   require not @spans.is_empty()
 
+  // If the clock was set back, the times up to then may have come round again, so they could mean
+  // any size up to the one that the fleet had afterwards.
+  end = if @set_back_to is some(moment) { max(latest, moment + 1us) } else { latest }
+
   first = @span_at(earliest)
   var count = Headcount { fewest: @ready(first, earliest, startup_delay), most: 0 }
   for span in @spans[first..] {
     count.fewest = min(count.fewest, span.capacity)
     count.most = max(count.most, span.capacity)
-    if span.until >= latest { break }
+    if span.until >= end { break }
   }
 
   count

@@ -84,3 +84,34 @@ test "a recommendation that wasn't followed isn't counted as starting" {
 test "an average can start an empty fleet" {
   expect decide(Settings { ..by_cpu(), min: 0 }, 0, [measured(:cpu, 90)]).capacity == 2
 }
+
+test "a clock that's set back neither ends a start-up nor freezes it" {
+  var caller = Caller.new(by_cpu(), 10)
+  expect at_cpu(edit caller, 9000h, 90) == (15, 0)
+  expect at_cpu(edit caller, 0s, 90) == (15, 5)
+  expect at_cpu(edit caller, 3m - 1us, 90) == (15, 5)
+  expect at_cpu(edit caller, 3m, 90) == (23, 0)
+}
+
+test "after the clock is set back, an average isn't taken to be of a size that the fleet has left" {
+  (percent, wanted) = each((Amount(90), 15), (Amount(30), 5))
+  var caller = Caller.new(Settings { ..by_cpu(), startup_delay: 0s }, 10)
+  expect at_cpu(edit caller, 1h, percent) == (wanted, 0)
+  expect at_cpu(edit caller, 1h + 1m, 60) == (wanted, 0)
+
+  // The fleet is on target. The same measurement is passed until it's stale.
+  taken = each(0s, -30s)
+  for after in [0s, 1s, 1m] {
+    expect caller.ask(after, [measured(:cpu, 60, taken)]).capacity == wanted
+  }
+
+  expect at_cpu(edit caller, 2m, 120) == (wanted * 2, 0)
+}
+
+test "nor is one from before a change taken to be of the new size" {
+  (percent, wanted) = each((Amount(90), 15), (Amount(30), 5))
+  var caller = Caller.new(Settings { ..by_cpu(), startup_delay: 0s }, 10)
+  for after in [1m, 70s, 30s, 40s] {
+    expect caller.ask(after, [measured(:cpu, percent)]).capacity == wanted
+  }
+}

@@ -34,6 +34,15 @@ test "a saved state keeps its format" {
   expect json.encode(caller.state) == text
 }
 
+test "a saved state says when the clock was set back" {
+  var caller = Caller.new(with_history(), 10)
+  _ = caller.ask(1h, [])
+  _ = caller.ask(0s, [])
+  text = json.encode(caller.state)
+  expect text.ends_with(`"capacity":10}],"set_back_to":"2027-01-15T12:00:00.000Z"}}`)
+  expect json.encode(json.decode<State>(text)) == text
+}
+
 test "a damaged state is refused" {
   text = `{"peaks":{"samples":[{"at":"2027-01-15T12:00:00Z","demand":-1}]},"troughs":{},"fleet":{}}`
   expect json.decode<State>(text) fails json.Error { path: "peaks.samples[0].demand", .. }
