@@ -1,5 +1,5 @@
 // Compares the package with a slow model, which forgets nothing and counts in whole seconds.
-import autoscale { Amount, Metric, Settings, StepLimit }
+import autoscale { Amount, Demand, Metric, Reason, Settings, StepLimit }
 import ./helpers { Caller, Signal, measured }
 
 // Small ranges make ties and exact boundaries common.
@@ -123,7 +123,13 @@ fn within(history: [(Int, Int)], now: Int, window: Int) -> List<Int> {
   history.filter(entry => window > 0 and now - entry.0 <= window).map(entry => entry.1)
 }
 
-data Outcome { capacity: Int, demand: Int?, missing: List<Signal>, starting: Int }
+data Outcome {
+  capacity: Int,
+  reason: Reason,
+  demand: Demand<Signal>?,
+  missing: List<Signal>,
+  starting: Int,
+}
 
 fn Model.decide(edit self, readings: [Reading], capacity: Int, now: Int) -> Outcome {
   setup = @setup
@@ -131,38 +137,62 @@ fn Model.decide(edit self, readings: [Reading], capacity: Int, now: Int) -> Outc
   if @sizes.is_empty() { @peaks.push((now, current)) }
   @sizes.push((now, current))
 
-  var demands = List<Int>(), missing = List<Signal>()
+  var demands = List<Demand<Signal>>(), missing = List<Signal>()
   for (key, rule) in setup.rules() {
     usable = readings.filter(
       it => it.key == key and it.value >= 0 and -setup.skew <= it.age <= rule.max_age
     )
     if usable.max_by(it => (-it.age, it.value)) is some(reading) {
-      demands.push(@wanted(rule, reading, now))
+      demands.push(Demand { metric: key, capacity: @wanted(rule, reading, now) })
     } else if rule.is_required {
       missing.push(key)
     }
   }
 
-  demand = demands.max() else current
+  hungriest = demands.first_where(it => demands.all(other => other.capacity <= it.capacity))
+  demand = hungriest?.capacity else current
   is_blind = demands.is_empty() or not missing.is_empty()
-  ceilings = within(@troughs, now, setup.up_window) + [demand, setup.min + setup.room]
-  floors = within(@peaks, now, setup.down_window) + [demand, setup.min]
 
-  // Moves one unit at a time, for as long as every rule allows it.
-  var next = current
-  while ceilings.all(it => next < it) and setup.up_step.allows(next + 1 - current, current) {
-    next += 1
+  // Moves one unit at a time towards the demand, until a rule forbids it.
+  var next = current, reason = Reason.on_target
+  while next != demand {
+    further = next + (demand - next).sign()
+    if @objection(further, current, now) is some(limit) {
+      reason = limit
+      break
+    }
+
+    next = further
+    reason = if next > current { :scale_up } else { :scale_down }
   }
 
-  while not is_blind
-      and floors.all(it => next > it)
-      and setup.down_step.allows(current - next + 1, current) {
-    next -= 1
+  if is_blind and demand <= current {
+    next = current
+    reason = :missing_data
   }
+
+  if next == current and capacity < current { reason = :minimum }
+  if next == current and capacity > current { reason = :maximum }
 
   @peaks.push((now, if is_blind { max(demand, current) } else { demand }))
   if not is_blind or demand > current { @troughs.push((now, demand)) }
-  Outcome { capacity: next, demand: demands.max(), missing, starting: current - @ready(now) }
+  Outcome { capacity: next, reason, demand: hungriest, missing, starting: current - @ready(now) }
+}
+
+// The first rule that forbids going from the current capacity to this one.
+fn Model.objection(self, capacity: Int, current: Int, now: Int) -> Reason? {
+  setup = @setup
+  if capacity > current {
+    if capacity > setup.min + setup.room { return :maximum }
+    if within(@troughs, now, setup.up_window).any(it => capacity > it) { return :up_window }
+    if not setup.up_step.allows(capacity - current, current) { return :up_step }
+  } else {
+    if capacity < setup.min { return :minimum }
+    if within(@peaks, now, setup.down_window).any(it => capacity < it) { return :down_window }
+    if not setup.down_step.allows(current - capacity, current) { return :down_step }
+  }
+
+  none
 }
 
 test "every decision agrees with the model" (setup: Setup, calls: List<Call>) {
@@ -179,7 +209,8 @@ test "every decision agrees with the model" (setup: Setup, calls: List<Call>) {
     )
     expect expected == Outcome {
       capacity: decision.capacity,
-      demand: decision.demand?.capacity,
+      reason: decision.reason,
+      demand: decision.demand,
       missing: decision.missing,
       starting: decision.starting,
     }

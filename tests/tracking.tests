@@ -1,4 +1,4 @@
-import autoscale { Amount, Demand, Measurement, Metric, Policy, Settings, State }
+import autoscale { Amount, Demand, Measurement, Metric, Policy, Reason, Settings, State }
 import ./helpers { Signal, answer, decide, measured, noon, plain, under, with_queue }
 
 test "the capacity follows the load" {
@@ -82,4 +82,19 @@ test "text can name a metric" {
 
   decision = policy.decide(State.new(), [Measurement { key: "jobs", value: 7, at: noon }], 1, noon)
   expect decision.demand == Demand { metric: "jobs", capacity: 4 }
+}
+
+test "each reason prints as a phrase" {
+  expect Reason.all.map(reason => "{reason.name}: {reason}") == [
+    "on_target: the capacity matches the demand",
+    "scale_up: the demand is higher",
+    "scale_down: the demand is lower",
+    "missing_data: held because data is missing or stale",
+    "minimum: held up by the minimum",
+    "maximum: held down by the maximum",
+    "up_window: held down by a lower demand within the scale-up window",
+    "down_window: held up by a higher demand within the scale-down window",
+    "up_step: held down by the scale-up step limit",
+    "down_step: held up by the scale-down step limit",
+  ]
 }
