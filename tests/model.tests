@@ -1,5 +1,6 @@
-// Compares the package with a slow model, which forgets nothing and counts in whole seconds.
-import autoscale { Amount, Demand, Metric, Reason, Settings, StepLimit }
+// Compares the package with a slow model, which keeps an entry for every call and counts in whole
+// seconds.
+import autoscale { Amount, Demand, Metric, Policy, Reason, Settings, StepLimit }
 import ./helpers { Caller, Signal, measured }
 
 // Small ranges make ties and exact boundaries common.
@@ -81,25 +82,33 @@ data Model {
   sizes: List<(Int, Int)> = [],
   peaks: List<(Int, Int)> = [],
   troughs: List<(Int, Int)> = [],
+  set_back_to: Int? = none,
 }
 
-fn Model.ordered(self, second: Int) -> Int {
-  (@sizes.first_where(size => size.0 >= second) else panic("that's in the future")).1
+// The first call that was made in this second or later, or else the last call.
+fn Model.call_at(self, second: Int) -> Int {
+  @sizes.find_where(size => size.0 >= second) else (@sizes.size - 1)
 }
 
-fn Model.ready(self, second: Int) -> Int {
-  var ready = @ordered(second)
-  for ago in 0..@setup.startup_delay { ready = min(ready, @ordered(second - ago)) }
+// How much of what one call saw had started by this second.
+fn Model.ready(self, call: Int, second: Int) -> Int {
+  var ready = @sizes[call].1
+  for (seen, capacity) in @sizes[..call] {
+    if second < seen + @setup.startup_delay { ready = min(ready, capacity) }
+  }
+
   ready
 }
 
 // Tries every number of units that could have been reporting, and takes the smallest change.
-fn Model.wanted(self, rule: Rule, reading: Reading, now: Int) -> Int {
-  current = @ordered(now)
-  taken = now - reading.age
+fn Model.wanted(self, rule: Rule, reading: Reading, current: Int, now: Int) -> Int {
+  earliest = now - reading.age - @setup.skew
+  var latest = min(now - reading.age, now)
+  if @set_back_to is some(second) and latest <= second { latest = second + 1 }
+
   var answers = List<Int>()
-  for second in (taken - @setup.skew)..=min(taken, now) {
-    for units in @ready(second)..=@ordered(second) {
+  for call in @call_at(earliest)..=@call_at(latest) {
+    for units in @ready(call, earliest)..=@sizes[call].1 {
       load = reading.value * (if rule.is_average { max(units, 1) } else { 1 })
       planned = rule.target * current
       is_close = (load - planned).abs() * 10 <= planned * @setup.tolerance_tenths
@@ -109,6 +118,24 @@ fn Model.wanted(self, rule: Rule, reading: Reading, now: Int) -> Int {
 
   answers.sort()
   current.clamp(answers[0], answers[answers.size - 1])
+}
+
+// Whatever is from after a clock that was set back counts as happening now.
+fn Model.set_back(edit self, now: Int) {
+  @set_back_to = now
+  for edit entry in @sizes { entry.0 = min(entry.0, now) }
+  for edit entry in @peaks { entry.0 = min(entry.0, now) }
+  for edit entry in @troughs { entry.0 = min(entry.0, now) }
+}
+
+// Drops what the latest call had no use for. Only a new policy or an earlier time could want it
+// again, so in a run without those, the model forgets nothing.
+fn Model.forget(edit self, now: Int) {
+  setup = @setup
+  oldest = setup.rules().map(((_, rule)) => Int(rule.max_age)).max() else 0
+  @sizes.retain(entry => now - entry.0 <= oldest + setup.skew + setup.startup_delay)
+  @peaks.retain(entry => now - entry.0 <= setup.down_window)
+  @troughs.retain(entry => now - entry.0 <= setup.up_window)
 }
 
 fn Limit.allows(self, change: Int, current: Int) -> Bool {
@@ -143,7 +170,7 @@ fn Model.decide(edit self, readings: [Reading], capacity: Int, now: Int) -> Outc
       it => it.key == key and it.value >= 0 and -setup.skew <= it.age <= rule.max_age
     )
     if usable.max_by(it => (-it.age, it.value)) is some(reading) {
-      demands.push(Demand { metric: key, capacity: @wanted(rule, reading, now) })
+      demands.push(Demand { metric: key, capacity: @wanted(rule, reading, current, now) })
     } else if rule.is_required {
       missing.push(key)
     }
@@ -174,9 +201,14 @@ fn Model.decide(edit self, readings: [Reading], capacity: Int, now: Int) -> Outc
   if next == current and capacity < current { reason = :minimum }
   if next == current and capacity > current { reason = :maximum }
 
+  // A window of 0 keeps only what this call adds to it.
+  if setup.down_window == 0 { @peaks.clear() }
+  if setup.up_window == 0 { @troughs.clear() }
+
   @peaks.push((now, if is_blind { max(demand, current) } else { demand }))
   if not is_blind or demand > current { @troughs.push((now, demand)) }
-  Outcome { capacity: next, reason, demand: hungriest, missing, starting: current - @ready(now) }
+  starting = current - @ready(@sizes.size - 1, now)
+  Outcome { capacity: next, reason, demand: hungriest, missing, starting }
 }
 
 // The first rule that forbids going from the current capacity to this one.
@@ -195,24 +227,67 @@ fn Model.objection(self, capacity: Int, current: Int, now: Int) -> Reason? {
   none
 }
 
-test "every decision agrees with the model" (setup: Setup, calls: List<Call>) {
-  var caller = Caller.new(setup.settings(), 5), model = Model { setup }, now = 0
-  for call in calls {
-    now += call.wait
-    if call.resized is some(capacity) { caller.capacity = capacity }
-    readings = call.readings()
-    expected = model.decide(readings, caller.capacity, now)
+// The package and the model, side by side.
+data Pair { caller: Caller, model: Model, now: Int = 0 }
 
-    decision = caller.ask(
-      now * 1s,
-      readings.map(it => measured(it.key, Amount(it.value), (now - it.age) * 1s)),
-    )
-    expect expected == Outcome {
-      capacity: decision.capacity,
-      reason: decision.reason,
-      demand: decision.demand,
-      missing: decision.missing,
-      starting: decision.starting,
+fn Pair.new(setup: Setup) -> Pair {
+  Pair { caller: Caller.new(setup.settings(), 5), model: Model { setup } }
+}
+
+fn Pair.compare(edit self, call: Call) {
+  now = @now
+  if call.resized is some(capacity) { @caller.capacity = capacity }
+  readings = call.readings()
+  expected = @model.decide(readings, @caller.capacity, now)
+
+  decision = @caller.ask(
+    now * 1s,
+    readings.map(it => measured(it.key, Amount(it.value), (now - it.age) * 1s)),
+  )
+  expect expected == Outcome {
+    capacity: decision.capacity,
+    reason: decision.reason,
+    demand: decision.demand,
+    missing: decision.missing,
+    starting: decision.starting,
+  }
+}
+
+test "every decision agrees with the model" (setup: Setup, calls: List<Call>) {
+  var pair = Pair.new(setup)
+  for call in calls {
+    pair.now += call.wait
+    pair.compare(call)
+  }
+}
+
+// What happens between one call and the next.
+type Gap = time_passes | no_time_passes | clock_set_back | new_policy(Setup)
+
+test "it still does if time stops or goes back, or the policy changes" (
+  setup: Setup,
+  first: Call,
+  later: List<(Gap, Call)>,
+) {
+  var pair = Pair.new(setup)
+  pair.compare(first)
+  for (gap, call) in later {
+    match gap {
+      :time_passes => pair.now += call.wait
+      :no_time_passes => {}
+      :clock_set_back => {
+        pair.model.forget(pair.now)
+        pair.now -= call.wait
+        pair.model.set_back(pair.now)
+      }
+      :new_policy(changed) => {
+        pair.model.forget(pair.now)
+        pair.model.setup = changed
+        pair.caller.policy = Policy.new(changed.settings())
+        pair.now += call.wait - 1
+      }
     }
+
+    pair.compare(call)
   }
 }
