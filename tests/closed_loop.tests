@@ -1,0 +1,121 @@
+// Follows the recommendations with a simulated fleet, whose averages come from the servers that
+// have really started. The answers are judged by the true load, which the package never sees.
+import autoscale { Amount, Measurement, Metric, Settings, StepLimit }
+import ./helpers { Caller, Signal, measured }
+
+type Seconds = Int where 0 <= it <= 4
+type Servers = Int where 1 <= it <= 30
+
+// In percent of one server's CPU.
+type Load = Int where 0 <= it <= 2000
+
+const target = 60
+const most_servers = 30
+
+data Setup {
+  servers: Servers,
+  tolerance_percent: Int where 0 <= it <= 30,
+  startup_delay: Int where 0 <= it <= 8,
+  up_window: Seconds,
+  down_window: Seconds,
+  up_step: Servers?,
+  down_step: Servers?,
+  skew: Seconds,
+}
+
+// How one turn of the loop goes.
+data Turn {
+  wait: Int where 1 <= it <= 4,
+  // The monitor reports what it saw this many turns ago.
+  lag: Int where 0 <= it <= 2,
+  // Its clock is this far ahead, up to the allowed skew.
+  ahead: Seconds,
+  // The servers that are ordered start this much sooner than the delay says.
+  early: Seconds?,
+}
+
+fn step_limit(units: Servers?) -> StepLimit {
+  if units is some(limit) { :units(limit) } else { :unlimited }
+}
+
+fn Setup.settings(self) -> Settings<Signal> {
+  Settings {
+    min: 1,
+    max: most_servers,
+    metrics: [Metric { key: :cpu, target: :average(Amount(target)), max_age: 8s }],
+    tolerance_percent: @tolerance_percent,
+    startup_delay: @startup_delay * 1s,
+    up_window: @up_window * 1s,
+    down_window: @down_window * 1s,
+    up_step: step_limit(@up_step),
+    down_step: step_limit(@down_step),
+    max_clock_skew: @skew * 1s,
+  }
+}
+
+fn needed(load: Load) -> Int { load.ceil_div(target).clamp(1, most_servers) }
+
+data Report { measurement: Measurement<Signal>, load: Load }
+
+data Site {
+  setup: Setup,
+  caller: Caller,
+  // When each server starts, in the order that they were ordered.
+  starts: List<Int>,
+  reports: List<Report> = [],
+  now: Int = 0,
+}
+
+fn Site.new(setup: Setup) -> Site {
+  Site {
+    setup,
+    caller: Caller.new(setup.settings(), setup.servers),
+    starts: List.filled(setup.servers, 0),
+  }
+}
+
+// Measures, asks and follows the recommendation. Returns the true load behind what was reported.
+fn Site.run(edit self, turn: Turn, load: Load) -> Load {
+  @now += turn.wait
+  serving = @starts.count(start => start <= @now)
+  dated = @now + min(turn.ahead, @setup.skew)
+  measurement = measured(:cpu, Amount(load).div(serving, :floor), dated * 1s)
+  @reports.push(Report { measurement, load })
+
+  report = @reports[max(@reports.size - 1 - turn.lag, 0)]
+  capacity = @caller.ask(@now * 1s, [report.measurement]).capacity
+  @starts.truncate(capacity)
+  @starts.grow_to(capacity, @now + @setup.startup_delay - (turn.early else 0))
+  report.load
+}
+
+test "under a steady load, the fleet settles without overshooting or turning back" (
+  setup: Setup,
+  load: Load,
+  first: Turn,
+  others: List<Turn>,
+) {
+  turns = [first] + others
+  var site = Site.new(setup)
+  for count in 0..300 {
+    before = site.caller.capacity
+    _ = site.run(turns[count % turns.size], load)
+    expect min(before, needed(load)) <= site.caller.capacity <= max(before, needed(load))
+  }
+
+  planned = site.caller.capacity * target
+  expect site.caller.capacity == needed(load)
+    or (load - planned).abs() * 100 <= planned * setup.tolerance_percent
+}
+
+test "under a changing load, no change goes past what the reported load needs" (
+  setup: Setup,
+  turns: List<(Turn, Load)>,
+) {
+  var site = Site.new(setup)
+  for (turn, load) in turns {
+    before = site.caller.capacity
+    enough = needed(site.run(turn, load))
+    expect min(before, enough) <= site.caller.capacity <= max(before, enough)
+  }
+}
