@@ -42,7 +42,7 @@ pub type State { peaks: Window, troughs: Window, fleet: Fleet }
 pub State is Json
 
 pub fn State.new() -> State {
-  State { peaks: Window {}, troughs: Window {}, fleet: Fleet {} }
+  State { peaks: Window {}, troughs: Window {}, fleet: Fleet.new() }
 }
 
 // Whether a demand at least this high is remembered, from this time or later.

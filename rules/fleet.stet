@@ -1,15 +1,47 @@
 // How large the fleet has been lately. An average says little without it, since 90% of 10 servers
 // is the same load after 5 more have been ordered.
+import json { Json }
 
 // The fleet had this capacity from just after the span before it, up to and including `until`. So a
 // change is dated to the call before the one that saw it, which is the call that recommended it.
 pub data Span { until: Moment, capacity: Size }
 
-pub data Fleet {
-  // These are in order of time. The first reaches back forever, and the last forward.
-  spans: List<Span> = [],
+pub type Fleet {
+  // The first reaches back forever, and the last forward.
+  pub readonly spans: List<Span> = [],
   // The time that the clock was last set back to.
-  set_back_to: Moment? = none,
+  pub readonly set_back_to: Moment? = none,
+}
+  claim every i in 1..@spans.size { @spans[i - 1].until <= @spans[i].until }
+
+pub Fleet is Json
+
+pub fn Fleet.new() -> Fleet { Fleet {} }
+
+// How many units had been ordered at this moment.
+pub spec fn Fleet.size_at(self, at: Moment) -> Int {
+  span = @spans.first_where(span => span.until >= at) else @spans.last()
+  span?.capacity else 0
+}
+
+// If the clock was set back, the times up to then may have come round again, so they could mean
+// any size up to the one that the fleet had afterwards.
+pub spec fn Fleet.latest_meaning(self, at: Moment) -> Moment {
+  if @set_back_to is some(moment) and at <= moment { moment + 1us } else { at }
+}
+
+// The largest that the fleet may have been from `earliest` to `latest`.
+pub spec fn Fleet.largest(self, earliest: Moment, latest: Moment) -> Int {
+  end = @latest_meaning(latest)
+  ended = @spans.filter(span => earliest <= span.until < end).max_by(span => span.capacity)
+  max(@size_at(end), ended?.capacity else 0)
+}
+
+// The smallest that it may have been.
+pub spec fn Fleet.smallest(self, earliest: Moment, latest: Moment) -> Int {
+  end = @latest_meaning(latest)
+  ended = @spans.filter(span => earliest <= span.until < end).min_by(span => span.capacity)
+  min(@size_at(end), ended?.capacity else @size_at(end))
 }
 
 // Limits on how many units were carrying load. One may start sooner than the delay says, so `most`
@@ -18,6 +50,19 @@ pub data Headcount { fewest: Size, most: Size }
 
 // Records the current capacity, and forgets the spans that ended more than `memory` ago.
 pub fn Fleet.advance(edit self, now: Moment, capacity: Size, memory: Duration) {
+  claim @spans.last() == Span { until: now, capacity }
+
+  // What was recorded stays so, and the time since the last call gets the current capacity.
+  claim every at: Moment {
+    if now - at <= memory {
+      was_recorded = at <= now and (old @spans).any(span => span.until >= at)
+      @size_at(at) == if was_recorded { (old self).size_at(at) } else { capacity }
+    }
+  }
+
+  // A fleet that keeps its size takes no more room.
+  claim if (old @spans).last()?.capacity == capacity { @spans.size <= (old @spans).size }
+
   if @spans.last() is some(last) and last.until > now { @set_back_to = now }
 
   // The `min` keeps the spans in order if the clock was set back.
@@ -37,6 +82,12 @@ pub fn Fleet.headcount(
   startup_delay: Duration,
 ) -> Headcount {
   require not @spans.is_empty()
+  proved require earliest <= latest
+
+  spec since = earliest - max(startup_delay - 1us, 0s)
+
+  claim result.fewest == @smallest(since, latest)
+  claim result.most == @largest(earliest, latest)
 
   // If the clock was set back, the times up to then may have come round again, so they could mean
   // any size up to the one that the fleet had afterwards.
@@ -44,7 +95,25 @@ pub fn Fleet.headcount(
 
   first = @span_at(earliest)
   var count = Headcount { fewest: @ready(first, earliest, startup_delay), most: 0 }
-  for span in @spans[first..] {
+  prove every i in 0..@spans.size {
+    every j in 0..i { @spans[j].until <= @spans[i].until }
+  }
+
+  spec last = @span_at(end)
+
+  for offset, span in @spans[first..] {
+    invariant first + offset <= last + 1
+    invariant every i in first..first + offset { @spans[i].until < end }
+    invariant every i in first..first + offset { count.fewest <= @spans[i].capacity <= count.most }
+    invariant every i in 0..first {
+      if since <= @spans[i].until { count.fewest <= @spans[i].capacity }
+    }
+
+    invariant count.most == 0 or any i in first..first + offset { count.most == @spans[i].capacity }
+    invariant any i in 0..=last {
+      count.fewest == @spans[i].capacity and (i >= first or since <= @spans[i].until)
+    }
+
     count.fewest = min(count.fewest, span.capacity)
     count.most = max(count.most, span.capacity)
     if span.until >= end { break }
@@ -71,6 +140,15 @@ fn Fleet.span_at(self, at: Moment) -> Size {
 // units that are still starting are taken to go first.
 fn Fleet.ready(self, index: Size, at: Moment, startup_delay: Duration) -> Size {
   require index < @spans.size
+
+  claim result <= @spans[index].capacity
+  claim every i in 0..index {
+    if at - @spans[i].until < startup_delay { result <= @spans[i].capacity }
+  }
+
+  claim any i in 0..=index {
+    result == @spans[i].capacity and (i == index or at - @spans[i].until < startup_delay)
+  }
 
   var ready = @spans[index].capacity
   for span in @spans[..index] {

@@ -48,6 +48,12 @@ test "a damaged state is refused" {
   expect json.decode<State>(text) fails json.Error { path: "peaks.samples[0].demand", .. }
 }
 
+test "so is one whose fleet sizes are out of order" {
+  text = `{"peaks":{},"troughs":{},"fleet":{"spans":[`
+    + `{"until":"2027-01-15T12:00:01Z","capacity":5},{"until":"2027-01-15T12:00:00Z","capacity":9}]}}`
+  expect json.decode<State>(text) fails json.Error { path: "fleet", .. }
+}
+
 test "the state doesn't grow with time" {
   var caller = Caller.new(with_history(), 10)
   for minute in 0..2000 {
