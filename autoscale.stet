@@ -9,7 +9,10 @@ import ./rules/fleet { Fleet }
 import ./rules/limits
 import ./rules/settings as config
 import ./rules/steps
-import ./rules/terms { carries, is_valid, is_within, lacks_required_data, permits, within_bounds }
+import ./rules/terms {
+  carries, is_hungriest, is_measured, is_valid, is_within, lacks_required_data, permits,
+  within_bounds,
+}
 import ./rules/tracking
 import ./rules/window { Window }
 
@@ -101,6 +104,18 @@ pub fn Policy.decide<K: Owned + Equal + Copy>(
   claim if lacks_required_data(@settings, measurements, now) { result.capacity >= from }
   claim permits(@settings.up_step, from, result.capacity - from)
   claim permits(@settings.down_step, from, from - result.capacity)
+
+  // The demand is exactly what the hungriest metric asks for.
+  claim is_hungriest(
+    result.demand, @settings.metrics, measurements, @settings, result.state.fleet, from, now,
+  )
+  claim result.missing
+    == @settings.metrics
+      .filter(
+        metric => metric.is_required
+          and not is_measured(metric, measurements, now, @settings.max_clock_skew)
+      )
+      .map(metric => metric.key)
 
   // Scaling down never overloads what's left.
   claim if result.capacity < from {

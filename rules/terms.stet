@@ -1,8 +1,9 @@
 // The terms that the package's claims use. They're written from the spec, and call none of the code
 // that they judge.
+import ./fleet { Fleet }
 import ./settings { Metric, Settings }
 import ./steps { StepLimit }
-import ./tracking { Measurement }
+import ./tracking { Demand, Measurement }
 
 pub spec fn is_valid<K: Owned + Equal>(settings: Settings<K>) -> Bool {
   metrics = settings.metrics
@@ -61,6 +62,89 @@ pub spec fn is_newest<K: Owned + Equal>(
 ) -> Bool {
   is_usable(measurement, metric, now, max_clock_skew) and every other in measurements {
     if is_usable(other, metric, now, max_clock_skew) { other.at <= measurement.at }
+  }
+}
+
+// Whether this is the measurement that a metric goes by: its newest, and the highest in a tie.
+pub spec fn is_chosen<K: Owned + Equal>(
+  measurement: Measurement<K>,
+  metric: Metric<K>,
+  measurements: [Measurement<K>],
+  now: Moment,
+  max_clock_skew: Duration,
+) -> Bool {
+  is_newest(measurement, metric, measurements, now, max_clock_skew)
+    and every other in measurements {
+      if is_usable(other, metric, now, max_clock_skew) and other.at == measurement.at {
+        other.value <= measurement.value
+      }
+    }
+}
+
+// The capacity that a total load calls for. One within the tolerance calls for no change.
+pub spec fn calls_for(load: Int, target: Int, current: Int, tolerance_percent: Int) -> Int {
+  planned = target * current
+  if target <= 0 or (load - planned).abs() * 100 <= planned * tolerance_percent { return current }
+  min(load.ceil_div(target), Size.largest())
+}
+
+// The earliest moment at which units can have been ordered, and still be starting when this
+// measurement was taken.
+pub spec fn starting_since<K: Owned>(measurement: Measurement<K>, settings: Settings<K>) -> Moment {
+  measurement.at - settings.max_clock_skew - max(settings.startup_delay - 1us, 0s)
+}
+
+// The capacity that one measurement asks for. An average could be over any number of units in a
+// range, and asks for the smallest change that any of them calls for.
+pub spec fn asks_for<K: Owned>(
+  measurement: Measurement<K>,
+  metric: Metric<K>,
+  settings: Settings<K>,
+  fleet: Fleet,
+  current: Int,
+  now: Moment,
+) -> Int {
+  value = measurement.value.units
+  target = target_units(metric)
+  tolerance = settings.tolerance_percent
+  if metric.target is :per_unit(_) { return calls_for(value, target, current, tolerance) }
+
+  latest = min(measurement.at, now)
+  fewest = fleet.smallest(starting_since(measurement, settings), latest)
+  most = fleet.largest(measurement.at - settings.max_clock_skew, latest)
+  low = calls_for(value * max(fewest, 1), target, current, tolerance)
+  high = calls_for(value * max(most, 1), target, current, tolerance)
+  min(max(current, low), high)
+}
+
+// Whether one of these metrics asks for this demand under its name, and none asks for more. There's
+// no demand only if none of them was measured.
+pub spec fn is_hungriest<K: Owned + Equal>(
+  hungriest: Demand<K>?,
+  metrics: [Metric<K>],
+  measurements: [Measurement<K>],
+  settings: Settings<K>,
+  fleet: Fleet,
+  current: Int,
+  now: Moment,
+) -> Bool {
+  skew = settings.max_clock_skew
+  demand = hungriest
+    else return every metric in metrics { not is_measured(metric, measurements, now, skew) }
+
+  is_asked_for = any metric in metrics {
+    metric.key == demand.metric and any measurement in measurements {
+      is_chosen(measurement, metric, measurements, now, skew)
+        and asks_for(measurement, metric, settings, fleet, current, now) == demand.capacity
+    }
+  }
+
+  is_asked_for and every metric in metrics {
+    every measurement in measurements {
+      if is_chosen(measurement, metric, measurements, now, skew) {
+        asks_for(measurement, metric, settings, fleet, current, now) <= demand.capacity
+      }
+    }
   }
 }
 

@@ -1,7 +1,10 @@
 // Target tracking: turns measurements into the capacity that they ask for.
 import ./fleet { Fleet, Headcount }
 import ./settings { Amount, Metric, Settings, Target }
-import ./terms { carries, is_measured, is_usable, is_valid, lacks_required_data }
+import ./terms {
+  asks_for, calls_for, carries, is_chosen, is_hungriest, is_measured, is_usable, is_valid,
+  lacks_required_data,
+}
 
 pub data Measurement<K: Owned> { key: K, value: Amount, at: Moment }
 
@@ -28,6 +31,16 @@ pub fn survey<K: Owned + Equal + Copy>(
   proved require is_valid(settings) and not fleet.spans.is_empty()
 
   claim lacks_required_data(settings, measurements, now) == not result.missing.is_empty()
+  claim is_hungriest(
+    result.hungriest, settings.metrics, measurements, settings, fleet, current, now,
+  )
+  claim result.missing
+    == settings.metrics
+      .filter(
+        metric => metric.is_required
+          and not is_measured(metric, measurements, now, settings.max_clock_skew)
+      )
+      .map(metric => metric.key)
   claim if result.asks() < current {
     every metric in settings.metrics {
       carries(result.asks(), metric, measurements, now, settings.max_clock_skew)
@@ -35,7 +48,17 @@ pub fn survey<K: Owned + Equal + Copy>(
   }
 
   var found = Survey<K> {}
-  for metric in settings.metrics {
+  for at, metric in settings.metrics {
+    invariant is_hungriest(
+      found.hungriest,
+      settings.metrics[..at],
+      measurements,
+      settings,
+      fleet,
+      current,
+      now,
+    )
+
     capacity = demand_of(metric, settings, measurements, fleet, current, now) else {
       if metric.is_required { found.missing.push(metric.key) }
       continue
@@ -64,6 +87,17 @@ fn demand_of<K: Owned + Equal + Copy>(
   claim (result is not none) == is_measured(metric, measurements, now, settings.max_clock_skew)
   claim if result is some(capacity) and capacity < current {
     carries(capacity, metric, measurements, now, settings.max_clock_skew)
+  }
+
+  claim if result is some(capacity) {
+    (any measurement in measurements {
+      is_chosen(measurement, metric, measurements, now, settings.max_clock_skew)
+    })
+      and every measurement in measurements {
+        if is_chosen(measurement, metric, measurements, now, settings.max_clock_skew) {
+          capacity == asks_for(measurement, metric, settings, fleet, current, now)
+        }
+      }
   }
 
   measurement = try newest(metric, measurements, now, settings.max_clock_skew)
@@ -133,6 +167,12 @@ fn load_of(value: Amount, target: Target, headcount: Headcount) -> Load {
 fn track(load: Load, target: Amount, current: Size, tolerance_percent: Int) -> Size {
   require target > 0 and 0 <= tolerance_percent < 100
 
+  proved require load.least <= load.most
+
+  spec low = calls_for(load.least, target.units, current, tolerance_percent)
+  spec high = calls_for(load.most, target.units, current, tolerance_percent)
+
+  claim result == min(max(current, low), high)
   claim if result < current { load.most <= target.units * result }
 
   planned = i128(target.units) * current
