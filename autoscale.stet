@@ -10,8 +10,8 @@ import ./rules/limits
 import ./rules/settings as config
 import ./rules/steps
 import ./rules/terms {
-  carries, is_hungriest, is_measured, is_valid, is_within, lacks_required_data, permits,
-  within_bounds,
+  carries, is_hungriest, is_measured, is_unmeasured, is_valid, is_within, lacks_required_data,
+  permits, within_bounds,
 }
 import ./rules/tracking
 import ./rules/window { Window }
@@ -45,12 +45,21 @@ pub type State { peaks: Window, troughs: Window, fleet: Fleet }
 pub State is Json
 
 pub fn State.new() -> State {
+  claim result.is_new()
+
   State { peaks: Window {}, troughs: Window {}, fleet: Fleet.new() }
 }
+
+pub spec fn State.is_new(self) -> Bool { @peaks.samples.is_empty() }
 
 // Whether a demand at least this high is remembered, from this time or later.
 pub spec fn State.remembers(self, since: Moment, demand: Int) -> Bool {
   @peaks.covers(since, demand)
+}
+
+// The same, for a demand at least this low.
+pub spec fn State.remembers_dip(self, since: Moment, demand: Int) -> Bool {
+  @troughs.dips_to(since, demand)
 }
 
 // Brings the history up to the present.
@@ -99,6 +108,8 @@ pub fn Policy.decide<K: Owned + Equal + Copy>(
   now: Moment,
 ) -> Decision<K> {
   spec from = within_bounds(@settings, current)
+  spec is_blind = lacks_required_data(@settings, measurements, now)
+    or is_unmeasured(@settings.metrics, measurements, now, @settings.max_clock_skew)
 
   claim @settings.min <= result.capacity <= @settings.max
   claim if lacks_required_data(@settings, measurements, now) { result.capacity >= from }
@@ -143,10 +154,28 @@ pub fn Policy.decide<K: Owned + Equal + Copy>(
     result.capacity >= min(from, demand.capacity) and result.state.remembers(now, demand.capacity)
   }
 
+  // So is the current capacity, if the state is new or the call was held for missing data.
+  claim if is_blind or ((old state).is_new() and @settings.down_window > 0s) {
+    result.capacity >= from and result.state.remembers(now, from)
+  }
+
   claim every since: Moment {
     every demand: Int {
       if (old state).remembers(since, demand) and is_within(@settings.down_window, since, now) {
-        result.capacity >= min(from, demand) and result.state.remembers(since, demand)
+        result.capacity >= min(from, demand) and result.state.remembers(min(since, now), demand)
+      }
+    }
+  }
+
+  // Likewise it's a ceiling for any rise, unless the call was held for missing data.
+  claim if result.demand is some(demand) and (not is_blind or demand.capacity > from) {
+    result.state.remembers_dip(now, demand.capacity)
+  }
+
+  claim every since: Moment {
+    every demand: Int {
+      if (old state).remembers_dip(since, demand) and is_within(@settings.up_window, since, now) {
+        result.capacity <= max(from, demand) and result.state.remembers_dip(min(since, now), demand)
       }
     }
   }

@@ -1,27 +1,65 @@
 // Laws about several calls. This file is only here for its proofs, and users can't import it.
-import ./autoscale { Measurement, Policy, State }
-import ./rules/terms { is_within }
+// Each function makes some calls in turn, from any state, and returns true if they kept its law.
+import ./autoscale { Decision, Measurement, Policy, State }
 
-pub data Call { measurements: List<Measurement<Text>>, current: Int, now: Moment }
+// Each call has its own policy, and may come at any time, even before the one that it follows.
+pub data Call {
+  policy: Policy<Text>,
+  measurements: List<Measurement<Text>>,
+  current: Int,
+  now: Moment,
+}
 
-// Makes the calls in turn, from any state. The later ones may come at any times within the window
-// of the first, in any order. Returns true if none of them scaled down below the first one's
-// demand.
-pub fn keeps_demand(policy: Policy<Text>, start: State, first: Call, later: [Call]) -> Bool {
-  proved require every call in later { is_within(policy.settings.down_window, first.now, call.now) }
+fn Call.make(self, take state: State) -> Decision<Text> {
+  @policy.decide(state, @measurements, @current, @now)
+}
 
+fn Call.clamped(self) -> Int { @current.clamp(@policy.settings.min, @policy.settings.max) }
+
+// Whether something that happened at `since` is out of a window. One of 0 is turned off.
+fn has_left(window: Duration, since: Moment, now: Moment) -> Bool {
+  window == 0s or now - since > window
+}
+
+// No call scales down below the first one's demand, until that has left the scale-down window. If
+// the clock is set back, the window is measured from the earliest time.
+pub fn keeps_demand(start: State, first: Call, later: [Call]) -> Bool {
   claim result
 
-  opening = policy.decide(start, first.measurements, first.current, first.now)
+  opening = first.make(start)
   demand = opening.demand else return true
-  var state = opening.state
+  var state = opening.state, since = first.now
   for call in later {
-    invariant state.remembers(first.now, demand.capacity)
+    invariant state.remembers(since, demand.capacity)
 
-    decision = policy.decide(state, call.measurements, call.current, call.now)
-    current = call.current.clamp(policy.settings.min, policy.settings.max)
-    if decision.capacity < current and decision.capacity < demand.capacity { return false }
+    if has_left(call.policy.settings.down_window, since, call.now) { break }
+    decision = call.make(state)
+    if decision.capacity < call.clamped() and decision.capacity < demand.capacity { return false }
     state = decision.state
+    since = min(since, call.now)
+  }
+
+  true
+}
+
+// Nor does any scale up above it, until it has left the scale-up window. A call that was held for
+// missing data doesn't count, since its real demand is unknown.
+pub fn waits_to_rise(start: State, first: Call, later: [Call]) -> Bool {
+  claim result
+
+  opening = first.make(start)
+  demand = opening.demand else return true
+  if not opening.missing.is_empty() and demand.capacity <= first.clamped() { return true }
+
+  var state = opening.state, since = first.now
+  for call in later {
+    invariant state.remembers_dip(since, demand.capacity)
+
+    if has_left(call.policy.settings.up_window, since, call.now) { break }
+    decision = call.make(state)
+    if decision.capacity > call.clamped() and decision.capacity > demand.capacity { return false }
+    state = decision.state
+    since = min(since, call.now)
   }
 
   true

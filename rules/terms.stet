@@ -53,6 +53,15 @@ pub spec fn is_measured<K: Owned + Equal>(
   any measurement in measurements { is_usable(measurement, metric, now, max_clock_skew) }
 }
 
+pub spec fn is_unmeasured<K: Owned + Equal>(
+  metrics: [Metric<K>],
+  measurements: [Measurement<K>],
+  now: Moment,
+  max_clock_skew: Duration,
+) -> Bool {
+  every metric in metrics { not is_measured(metric, measurements, now, max_clock_skew) }
+}
+
 pub spec fn is_newest<K: Owned + Equal>(
   measurement: Measurement<K>,
   metric: Metric<K>,
@@ -182,7 +191,7 @@ pub spec fn permits(limit: StepLimit, from: Int, change: Int) -> Bool {
   }
 }
 
-// A window of 0 is turned off.
+// A window of 0 is turned off. If the clock was set back, `since` may be later than now.
 pub spec fn is_within(window: Duration, since: Moment, now: Moment) -> Bool {
-  window > 0s and 0 <= now.micros() - since.micros() <= window.micros()
+  window > 0s and now.micros() - since.micros() <= window.micros()
 }

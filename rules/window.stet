@@ -11,6 +11,11 @@ pub spec fn Window.covers(self, since: Moment, demand: Int) -> Bool {
   any sample in @samples { sample.at >= since and sample.demand >= demand }
 }
 
+// Whether this holds a demand at least this low, from this time or later.
+pub spec fn Window.dips_to(self, since: Moment, demand: Int) -> Bool {
+  any sample in @samples { sample.at >= since and sample.demand <= demand }
+}
+
 // Forgets the samples that are more than `span` old. A span of 0 forgets them all.
 pub fn Window.advance(edit self, now: Moment, span: Duration) {
   // If the clock was set back, a sample from "the future" gets one more span from now. Dropping it
