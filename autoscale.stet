@@ -135,18 +135,23 @@ pub fn Policy.decide<K: Owned + Equal + Copy>(
     }
   }
 
-  // Nothing is ordered beyond the demand. With no window, only a bound or a step limit keeps the
-  // capacity from reaching it, or on the way down, missing data.
+  // Nothing is ordered beyond the demand. Only a bound, a step limit or a demand within the window
+  // keeps the capacity from reaching it, or on the way down, missing data or a new state.
   claim result.capacity <= max(from, result.demand?.capacity else from)
-  claim if result.demand is some(demand) and @settings.up_window == 0s {
+  claim if result.demand is some(demand) {
     result.capacity >= min(demand.capacity, @settings.max)
       or not permits(@settings.up_step, from, result.capacity + 1 - from)
+      or (@settings.up_window > 0s
+        and (old state).remembers_dip(now - @settings.up_window, result.capacity))
   }
 
-  claim if result.demand is some(demand) and @settings.down_window == 0s {
+  claim if result.demand is some(demand) {
     result.capacity <= max(demand.capacity, @settings.min)
       or not permits(@settings.down_step, from, from - result.capacity + 1)
       or lacks_required_data(@settings, measurements, now)
+      or (@settings.down_window > 0s
+        and ((old state).is_new()
+          or (old state).remembers(now - @settings.down_window, result.capacity)))
   }
 
   // This call's demand is a floor for any fall, and stays one for as long as it's in the window.
@@ -176,6 +181,35 @@ pub fn Policy.decide<K: Owned + Equal + Copy>(
     every demand: Int {
       if (old state).remembers_dip(since, demand) and is_within(@settings.up_window, since, now) {
         result.capacity <= max(from, demand) and result.state.remembers_dip(min(since, now), demand)
+      }
+    }
+  }
+
+  // The windows gain nothing else, so each lets go when its time is up.
+  claim not result.state.is_new()
+  claim every since: Moment {
+    every demand: Int {
+      if result.state.remembers(since, demand) and not (old state).remembers(since, demand) {
+        demand <= (result.demand?.capacity else from)
+          or (demand <= from and (is_blind or (old state).is_new()))
+      }
+    }
+  }
+
+  claim every since: Moment {
+    every demand: Int {
+      if result.state.remembers_dip(since, demand)
+          and not (old state).remembers_dip(since, demand) {
+        result.demand is some(asked) and asked.capacity <= demand
+      }
+    }
+  }
+
+  // Nor do they hold anything from the future.
+  claim every since: Moment {
+    every demand: Int {
+      if result.state.remembers(since, demand) or result.state.remembers_dip(since, demand) {
+        since <= now
       }
     }
   }

@@ -1,6 +1,7 @@
 // Laws about several calls. This file is only here for its proofs, and users can't import it.
 // Each function makes some calls in turn, from any state, and returns true if they kept its law.
 import ./autoscale { Decision, Measurement, Policy, State }
+import ./rules/terms { permits }
 
 // Each call has its own policy, and may come at any time, even before the one that it follows.
 pub data Call {
@@ -63,4 +64,45 @@ pub fn waits_to_rise(start: State, first: Call, later: [Call]) -> Bool {
   }
 
   true
+}
+
+// Both windows let go. Say that the first call comes before `since`, and that each later one has
+// all its required data, and a demand from `low` to `high`. Then once a direction's window no
+// longer reaches back before `since`, only a bound or a step limit keeps the capacity out of that
+// range.
+pub fn lets_go(
+  start: State,
+  first: Call,
+  later: [Call],
+  since: Moment,
+  low: Size,
+  high: Size,
+) -> ProofOnly<Bool> {
+  proved require first.now < since
+
+  claim result
+
+  var state = first.make(start).state
+  spec var is_kept = true
+  for call in later {
+    invariant is_kept and not state.is_new()
+    invariant not state.remembers(since, high + 1) and not state.remembers_dip(since, low - 1)
+
+    decision = call.make(state)
+    demand = decision.demand else break
+    if not decision.missing.is_empty() or not (low <= demand.capacity <= high) { break }
+
+    spec settings = call.policy.settings
+    spec from = call.clamped()
+    spec has_fallen = decision.capacity <= max(high, settings.min)
+      or not permits(settings.down_step, from, from - decision.capacity + 1)
+    spec has_risen = decision.capacity >= min(low, settings.max)
+      or not permits(settings.up_step, from, decision.capacity + 1 - from)
+    spec is_kept = is_kept
+      and (has_fallen or call.now - since < settings.down_window)
+      and (has_risen or call.now - since < settings.up_window)
+    state = decision.state
+  }
+
+  proof_only(is_kept)
 }
