@@ -10,8 +10,8 @@ import ./rules/limits
 import ./rules/settings as config
 import ./rules/steps
 import ./rules/terms {
-  carries, is_hungriest, is_measured, is_unmeasured, is_valid, is_within, lacks_required_data,
-  permits, within_bounds,
+  carries, carries_average, needs_all, still_matters, is_hungriest, is_measured, is_unmeasured,
+  is_valid, is_within, lacks_required_data, permits, within_bounds,
 }
 import ./rules/tracking
 import ./rules/window { Window }
@@ -45,7 +45,7 @@ pub type State { peaks: Window, troughs: Window, fleet: Fleet }
 pub State is Json
 
 pub fn State.new() -> State {
-  claim result.is_new()
+  claim result.is_new() and every at: Moment { not result.has_seen(at) }
 
   State { peaks: Window {}, troughs: Window {}, fleet: Fleet.new() }
 }
@@ -61,6 +61,12 @@ pub spec fn State.remembers(self, since: Moment, demand: Int) -> Bool {
 pub spec fn State.remembers_dip(self, since: Moment, demand: Int) -> Bool {
   @troughs.dips_to(since, demand)
 }
+
+// Whether the latest call came at this moment or after it.
+pub spec fn State.has_seen(self, at: Moment) -> Bool { @fleet.has_seen(at) }
+
+// How many units had been ordered at this moment.
+pub spec fn State.size_at(self, at: Moment) -> Int { @fleet.size_at(at) }
 
 // Brings the history up to the present.
 fn State.advance<K: Owned>(edit self, settings: Settings<K>, current: Size, now: Moment) {
@@ -132,6 +138,26 @@ pub fn Policy.decide<K: Owned + Equal + Copy>(
   claim if result.capacity < from {
     every metric in @settings.metrics {
       carries(result.capacity, metric, measurements, now, @settings.max_clock_skew)
+        and carries_average(
+          result.capacity, metric, measurements, result.state.fleet, now, @settings.max_clock_skew,
+        )
+    }
+  }
+
+  // Scaling up never orders a unit for load that what's still starting will cover.
+  claim if result.capacity > from {
+    any metric in @settings.metrics {
+      needs_all(result.capacity, metric, measurements, @settings, result.state.fleet, now)
+    }
+  }
+
+  // Those rest on the fleet's history. It keeps what it had for as long as that matters, and gives
+  // the current capacity to the time since the last call.
+  claim every at: Moment { result.state.has_seen(at) == (at <= now) }
+  claim every at: Moment {
+    if at <= now and still_matters(at, @settings, now) {
+      result.state.size_at(at)
+        == if (old state).has_seen(at) { (old state).size_at(at) } else { from }
     }
   }
 

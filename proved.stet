@@ -1,7 +1,7 @@
 // Laws about several calls. This file is only here for its proofs, and users can't import it.
 // Each function makes some calls in turn, from any state, and returns true if they kept its law.
 import ./autoscale { Decision, Measurement, Policy, State }
-import ./rules/terms { permits }
+import ./rules/terms { is_usable, load_on, permits, still_matters, target_units }
 
 // Each call has its own policy, and may come at any time, even before the one that it follows.
 pub data Call {
@@ -102,6 +102,47 @@ pub fn lets_go(
       and (has_fallen or call.now - since < settings.down_window)
       and (has_risen or call.now - since < settings.up_window)
     state = decision.state
+  }
+
+  proof_only(is_kept)
+}
+
+// Whether the capacity that a call has covers the load, where each measurement was taken before
+// anything that was ordered after the first call had to have started.
+spec fn Call.is_covered(self, first: Call) -> Bool {
+  settings = @policy.settings
+  every metric in settings.metrics {
+    every measurement in @measurements {
+      if is_usable(measurement, metric, @now, settings.max_clock_skew) {
+        elapsed = measurement.at - first.now
+        (elapsed == 0s or 0s < elapsed < settings.startup_delay)
+          and load_on(first.clamped(), measurement, metric) <= target_units(metric) * @clamped()
+      }
+    }
+  }
+}
+
+// Nothing is ordered twice. Whatever was ordered after the first call, no later call adds to it for
+// a load that it will cover. The calls here share a policy, and the clock doesn't go back.
+pub fn never_reorders(start: State, first: Call, later: [Call]) -> ProofOnly<Bool> {
+  proved require not start.has_seen(first.now)
+  proved require every call in later { identical(call.policy, first.policy) }
+
+  claim result
+
+  var state = first.make(start).state, latest = first.now
+  spec var is_kept = true
+  for call in later {
+    invariant is_kept and first.now <= latest and state.has_seen(first.now)
+    invariant if still_matters(first.now, first.policy.settings, latest) {
+      state.size_at(first.now) == first.clamped()
+    }
+
+    if call.now < latest { break }
+    decision = call.make(state)
+    spec is_kept = is_kept and (decision.capacity <= call.clamped() or not call.is_covered(first))
+    state = decision.state
+    latest = call.now
   }
 
   proof_only(is_kept)

@@ -18,6 +18,11 @@ pub Fleet is Json
 
 pub fn Fleet.new() -> Fleet { Fleet {} }
 
+// Whether the latest call came at this moment or after it.
+pub spec fn Fleet.has_seen(self, at: Moment) -> Bool {
+  @spans.last() is some(last) and last.until >= at
+}
+
 // How many units had been ordered at this moment.
 pub spec fn Fleet.size_at(self, at: Moment) -> Int {
   span = @spans.first_where(span => span.until >= at) else @spans.last()
@@ -32,6 +37,10 @@ pub spec fn Fleet.latest_meaning(self, at: Moment) -> Moment {
 
 // The largest that the fleet may have been from `earliest` to `latest`.
 pub spec fn Fleet.largest(self, earliest: Moment, latest: Moment) -> Int {
+  claim every at: Moment {
+    if earliest <= at <= latest { @size_at(at) <= result }
+  }
+
   end = @latest_meaning(latest)
   ended = @spans.filter(span => earliest <= span.until < end).max_by(span => span.capacity)
   max(@size_at(end), ended?.capacity else 0)
@@ -39,6 +48,10 @@ pub spec fn Fleet.largest(self, earliest: Moment, latest: Moment) -> Int {
 
 // The smallest that it may have been.
 pub spec fn Fleet.smallest(self, earliest: Moment, latest: Moment) -> Int {
+  claim every at: Moment {
+    if earliest <= at <= latest { @size_at(at) >= result }
+  }
+
   end = @latest_meaning(latest)
   ended = @spans.filter(span => earliest <= span.until < end).min_by(span => span.capacity)
   min(@size_at(end), ended?.capacity else @size_at(end))
@@ -55,7 +68,7 @@ pub fn Fleet.advance(edit self, now: Moment, capacity: Size, memory: Duration) {
   // What was recorded stays so, and the time since the last call gets the current capacity.
   claim every at: Moment {
     if now - at <= memory {
-      was_recorded = at <= now and (old @spans).any(span => span.until >= at)
+      was_recorded = at <= now and (old self).has_seen(at)
       @size_at(at) == if was_recorded { (old self).size_at(at) } else { capacity }
     }
   }

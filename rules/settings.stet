@@ -100,6 +100,8 @@ pub fn Settings.problem<K: Owned + Equal>(self) -> SettingsError? {
 
 // How far back the fleet's size matters: to a start-up delay before the oldest usable measurement.
 pub fn Settings.lookback(self) -> Duration {
+  claim every metric in @metrics { result >= metric.max_age + @max_clock_skew + @startup_delay }
+
   var oldest = 0s
   for metric in @metrics { oldest = max(oldest, metric.max_age) }
   oldest + @max_clock_skew + @startup_delay

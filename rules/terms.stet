@@ -173,6 +173,62 @@ pub spec fn carries<K: Owned + Equal>(
   }
 }
 
+// The whole fleet's load, if this many units were carrying it when the measurement was taken.
+pub spec fn load_on<K: Owned>(units: Int, measurement: Measurement<K>, metric: Metric<K>) -> Int {
+  measurement.value.units * (if metric.target is :average(_) { max(units, 1) } else { 1 })
+}
+
+// Whether this capacity keeps an average at or under its target, even if all that had been ordered
+// was carrying load when it was measured.
+pub spec fn carries_average<K: Owned + Equal>(
+  capacity: Int,
+  metric: Metric<K>,
+  measurements: [Measurement<K>],
+  fleet: Fleet,
+  now: Moment,
+  max_clock_skew: Duration,
+) -> Bool {
+  every measurement in measurements {
+    every at: Moment {
+      if metric.target is :average(_)
+          and is_newest(measurement, metric, measurements, now, max_clock_skew)
+          and measurement.at - max_clock_skew <= at <= min(measurement.at, now) {
+        load_on(fleet.size_at(at), measurement, metric) <= target_units(metric) * capacity
+      }
+    }
+  }
+}
+
+// Whether a metric needs the last unit of this capacity, even if nothing that could still have been
+// starting was carrying load when it was measured.
+pub spec fn needs_all<K: Owned + Equal>(
+  capacity: Int,
+  metric: Metric<K>,
+  measurements: [Measurement<K>],
+  settings: Settings<K>,
+  fleet: Fleet,
+  now: Moment,
+) -> Bool {
+  any measurement in measurements {
+    is_newest(measurement, metric, measurements, now, settings.max_clock_skew)
+      and every at: Moment {
+        if starting_since(measurement, settings) <= at <= min(measurement.at, now) {
+          load_on(fleet.size_at(at), measurement, metric) > target_units(metric) * (capacity - 1)
+        }
+      }
+  }
+}
+
+// Whether a usable measurement could depend on how large the fleet was at this moment.
+pub spec fn still_matters<K: Owned>(at: Moment, settings: Settings<K>, now: Moment) -> Bool {
+  any metric in settings.metrics {
+    now.micros() - at.micros()
+      <= metric.max_age.micros()
+        + settings.max_clock_skew.micros()
+        + settings.startup_delay.micros()
+  }
+}
+
 pub spec fn lacks_required_data<K: Owned + Equal>(
   settings: Settings<K>,
   measurements: [Measurement<K>],

@@ -2,8 +2,8 @@
 import ./fleet { Fleet, Headcount }
 import ./settings { Amount, Metric, Settings, Target }
 import ./terms {
-  asks_for, calls_for, carries, is_chosen, is_hungriest, is_measured, is_usable, is_valid,
-  lacks_required_data,
+  asks_for, calls_for, carries, carries_average, needs_all, is_chosen, is_hungriest, is_measured,
+  is_usable, is_valid, lacks_required_data,
 }
 
 pub data Measurement<K: Owned> { key: K, value: Amount, at: Moment }
@@ -44,6 +44,20 @@ pub fn survey<K: Owned + Equal + Copy>(
   claim if result.asks() < current {
     every metric in settings.metrics {
       carries(result.asks(), metric, measurements, now, settings.max_clock_skew)
+        and carries_average(
+          result.asks(),
+          metric,
+          measurements,
+          fleet,
+          now,
+          settings.max_clock_skew,
+        )
+    }
+  }
+
+  claim if result.asks() > current {
+    any metric in settings.metrics {
+      needs_all(result.asks(), metric, measurements, settings, fleet, now)
     }
   }
 
@@ -87,6 +101,11 @@ fn demand_of<K: Owned + Equal + Copy>(
   claim (result is not none) == is_measured(metric, measurements, now, settings.max_clock_skew)
   claim if result is some(capacity) and capacity < current {
     carries(capacity, metric, measurements, now, settings.max_clock_skew)
+      and carries_average(capacity, metric, measurements, fleet, now, settings.max_clock_skew)
+  }
+
+  claim if result is some(capacity) and capacity > current {
+    needs_all(capacity, metric, measurements, settings, fleet, now)
   }
 
   claim if result is some(capacity) {
@@ -174,6 +193,7 @@ fn track(load: Load, target: Amount, current: Size, tolerance_percent: Int) -> S
 
   claim result == min(max(current, low), high)
   claim if result < current { load.most <= target.units * result }
+  claim if result > current { load.least > target.units * (result - 1) }
 
   planned = i128(target.units) * current
   if load.least * 100 > planned * (100 + tolerance_percent) {
