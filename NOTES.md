@@ -7,7 +7,8 @@
 - **Is an average also measured from the clamped capacity?** We say yes, since the spec says "every
   other rule". So 20 servers at 30%, under a maximum of 10, count as 10 servers at 30%. That
   understates the load, and only the scale-down window and step limit keep the next change from being
-  too deep. Below the minimum, it overstates the load.
+  too deep. Below the minimum, it overstates the load, and the units that make up the minimum aren't
+  counted as starting.
 - **Is a step limit for each call, or for a period of time?** We say each call, since the spec says
   "each change". A program that calls twice as often can move twice as fast.
 
@@ -29,10 +30,13 @@
 - A demand that's exactly one window old is still within it. A window of 0 holds nothing back.
 - A window holds a change back, and never starts one.
 - The first call can scale up at once, whatever the scale-up window.
+- Time in which no call is made counts towards a window. So after a pause that's longer than the
+  scale-down window, one low measurement can scale down.
 - If the clock is set back, whatever was remembered from after the new time counts as happening now.
   An average that's dated no later than that could be of any size that the fleet has had from its
   date until just after the clock changed, so it only asks for what would be right for them all.
-- A state may be used with a different policy. A longer window doesn't bring back what was forgotten.
+- A state may be used with a different policy. A longer window, `max_age` or `startup_delay` doesn't
+  bring back what was forgotten, and nor does a clock that's set back.
 - When a fleet shrinks, the units that are still starting are taken to go first.
 - An average counts as being over at least one unit, so one above 0 starts an empty fleet.
 - An average from within `max_clock_skew` after a change may be from before it, so it only asks for

@@ -46,7 +46,8 @@ demo/main.stet takes a simulated fleet through a burst of traffic and a monitori
 5. **The bounds, the windows and the step limits** hold the change back. `reason` says which decided.
 
 A new state, or a call that's held for missing data, counts as a demand for the current capacity. So
-a whole `down_window` passes before a fall, after a restart or an outage.
+a whole `down_window` passes before a fall, after a restart that loses the state or after the last
+call that was held.
 
 ## Capacity that's starting
 `current` is everything that you've ordered, **including what's still starting.** When it has grown
@@ -96,18 +97,51 @@ Convert with `Amount(n)`, or `Amount.from_float(x, :half_even)`, which returns n
 
 ## What's proved
 These hold for any settings that are accepted, and any state, measurements and time. "Current" means
-the clamped capacity. The proofs are checked with Int keys, or Text for the one about several calls.
-- The recommendation is within the bounds.
-- While a required metric has no usable measurement, it's never below the current capacity.
-- No change exceeds its step limit.
-- A fall never goes below this call's demand, nor below that of an earlier call within the scale-down
-  window (proved.stet). The second part is for calls that use the same policy, and whose times stay
-  within that earlier call's window.
-- A fall never leaves the newest measurement of a `:per_unit` metric over its target.
-- A rise never goes beyond the demand. With that direction's window off, the capacity reaches the
-  demand unless a bound or a step limit stops it, or on the way down, missing required data.
+the clamped capacity. The claims are on `Policy.decide`, in the terms of rules/terms.stet, and those
+about several calls are in proved.stet. They're checked with Int, Text and a variant as the key.
+
+**Limits**
+- The recommendation is within the bounds, and no change exceeds its step limit.
+- While a required metric has no usable measurement, or no metric has one, it's never below the
+  current capacity. `missing` lists exactly the required metrics that have none.
 - Settings are refused exactly in the cases above, and `decide` never panics.
 
-The rest is only tested: working out the exact demand, averages and start-up delays, the scale-up
-window, that a window lets go in time, the reasons, a clock that's set back, and saving the state.
-All but the last three are also compared with a slow model that forgets nothing.
+**The demand**
+- There's a demand exactly when some metric has a usable measurement. It's the most that any metric
+  asks for, with the tolerance and rounding above, and it names a metric that asks for that much.
+  For an average, that's worked out from the fleet's sizes as the state has recorded them.
+- No change goes past the demand. The capacity reaches it unless a bound, a step limit or a demand
+  that's remembered within the window stops it, or on the way down, missing data or a new state.
+- A fall never leaves a metric's newest measurement over its target. For an average, that holds even
+  if all that was recorded as ordered was carrying load when it was measured.
+
+**Windows,** even if the policy changes or the clock is set back
+- No fall goes below an earlier call's demand, until a call finds that it has left the scale-down
+  window. A new state or a call that's held for missing data counts as a demand for the current
+  capacity.
+- No rise goes above an earlier call's demand, until a call finds that it has left the scale-up
+  window. The demand of a call that was held for missing data doesn't count.
+- Both let go. If every call after a given one has had its data, and a demand in some range, then
+  once the window has passed that call, only a bound or a step limit keeps the capacity out of the
+  range.
+
+**Capacity that's starting**
+- The state records each call's current capacity for the time since the call before, and keeps it for
+  as long as a usable measurement could depend on it under that policy.
+- A rise only orders units that some metric needs even if nothing that may still be starting was
+  carrying load. So while an order is starting, no call adds to it for a load that it will cover.
+  That second part is for calls that share a policy, with a clock that doesn't go back.
+- These take it on trust that you act on a recommendation promptly, and that units start within
+  `startup_delay`.
+
+## What's only tested
+- Against a slow model, also with calls at one moment, a clock that's set back and a policy that
+  changes: the reason, which of two equally hungry metrics is named, `starting`, and which of the
+  fleet's sizes an average could be of when several share a moment or the clock was set back.
+- With a simulated fleet that follows the recommendations, where units start early and measurements
+  come late or are dated ahead: that a steady load settles, and that no change overshoots.
+- By examples: the defaults, which error a refusal gives, the printed phrases, that a steady load
+  adds nothing to the state, and saving the state.
+
+Only one rule is checked at run time. `json.decode<State>` refuses a state that has a capacity out of
+range, or whose fleet sizes are out of order.
