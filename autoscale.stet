@@ -10,8 +10,8 @@ import ./rules/limits
 import ./rules/settings as config
 import ./rules/steps
 import ./rules/terms {
-  carries, carries_average, needs_all, still_matters, is_hungriest, is_measured, is_unmeasured,
-  is_valid, is_within, lacks_required_data, permits, within_bounds,
+  carries, carries_average, is_hungriest, is_measured, is_unmeasured, is_valid, is_within,
+  lacks_required_data, needs_all, permits, still_matters, within_bounds,
 }
 import ./rules/tracking
 import ./rules/window { Window }

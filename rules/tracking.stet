@@ -2,8 +2,8 @@
 import ./fleet { Fleet, Headcount }
 import ./settings { Amount, Metric, Settings, Target }
 import ./terms {
-  asks_for, calls_for, carries, carries_average, needs_all, is_chosen, is_hungriest, is_measured,
-  is_usable, is_valid, lacks_required_data,
+  asks_for, calls_for, carries, carries_average, is_chosen, is_hungriest, is_measured, is_usable,
+  is_valid, lacks_required_data, needs_all,
 }
 
 pub data Measurement<K: Owned> { key: K, value: Amount, at: Moment }
