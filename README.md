@@ -130,7 +130,8 @@ about several calls are in proved.stet. They're checked with Int, Text and a var
   as long as a usable measurement could depend on it under that policy.
 - A rise only orders units that some metric needs even if nothing that may still be starting was
   carrying load. So while an order is starting, no call adds to it for a load that it will cover.
-  That second part is for calls that share a policy, with a clock that doesn't go back.
+  That second part is for calls that share a policy, with a clock that doesn't go back, where the
+  call that made the order wasn't at the same moment as the one before it.
 - These take it on trust that you act on a recommendation promptly, and that units start within
   `startup_delay`.
 
@@ -143,5 +144,5 @@ about several calls are in proved.stet. They're checked with Int, Text and a var
 - By examples: the defaults, which error a refusal gives, the printed phrases, that a steady load
   adds nothing to the state, and saving the state.
 
-Only one rule is checked at run time. `json.decode<State>` refuses a state that has a capacity out of
-range, or whose fleet sizes are out of order.
+A saved state is checked at run time. `json.decode<State>` refuses one that has a capacity out of
+range, or whose fleet sizes aren't in order of time.
