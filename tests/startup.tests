@@ -81,6 +81,26 @@ test "a recommendation that wasn't followed isn't counted as starting" {
   expect at_cpu(edit caller, 1m, 90) == (15, 0)
 }
 
+test "an average over more than the maximum isn't taken for a smaller load" {
+  // 20 servers at 30% are 10 at 60%.
+  settings = Settings { ..by_cpu(), max: 10 }
+  expect answer(decide(settings, 20, [measured(:cpu, 30)])) == (10, :maximum)
+  expect answer(decide(settings, 20, [measured(:cpu, 24)])) == (8, :scale_down)
+}
+
+test "nor is one over less than the minimum taken for a larger load" {
+  // 2 servers at 90% are 3 at 60%.
+  expect answer(decide(Settings { ..by_cpu(), min: 50 }, 2, [measured(:cpu, 90)])) == (50, :minimum)
+}
+
+test "the units that make up the minimum have to start too" {
+  var caller = Caller.new(Settings { ..by_cpu(), min: 10 }, 2)
+  expect at_cpu(edit caller, 0s, 60) == (10, 0)
+  expect at_cpu(edit caller, 1m, 90) == (10, 8)
+  expect at_cpu(edit caller, 3m - 1us, 90) == (10, 8)
+  expect at_cpu(edit caller, 3m, 90) == (15, 0)
+}
+
 test "an average can start an empty fleet" {
   expect decide(Settings { ..by_cpu(), min: 0 }, 0, [measured(:cpu, 90)]).capacity == 2
 }
