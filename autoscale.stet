@@ -11,7 +11,7 @@ import ./rules/settings as config
 import ./rules/steps
 import ./rules/terms {
   carries, carries_average, is_hungriest, is_measured, is_unmeasured, is_valid, is_within,
-  lacks_required_data, needs_all, permits, still_matters, within_bounds,
+  lacks_required_data, needs_all, permits, real_size, still_matters, within_bounds,
 }
 import ./rules/tracking
 import ./rules/window { Window }
@@ -152,12 +152,12 @@ pub fn Policy.decide<K: Owned + Equal + Copy>(
   }
 
   // Those rest on the fleet's history. It keeps what it had for as long as that matters, and gives
-  // the current capacity to the time since the last call.
+  // the time since the last call the size that the caller says it has, even outside the bounds.
   claim every at: Moment { result.state.has_seen(at) == (at <= now) }
   claim every at: Moment {
     if at <= now and still_matters(at, @settings, now) {
       result.state.size_at(at)
-        == if (old state).has_seen(at) { (old state).size_at(at) } else { from }
+        == if (old state).has_seen(at) { (old state).size_at(at) } else { real_size(current) }
     }
   }
 

@@ -1,7 +1,7 @@
 // Laws about several calls. This file is only here for its proofs, and users can't import it.
 // Each function makes some calls in turn, from any state, and returns true if they kept its law.
 import ./autoscale { Decision, Measurement, Policy, State }
-import ./rules/terms { is_usable, load_on, permits, still_matters, target_units }
+import ./rules/terms { is_usable, load_on, permits, real_size, still_matters, target_units }
 
 // Each call has its own policy, and may come at any time, even before the one that it follows.
 pub data Call {
@@ -116,7 +116,7 @@ spec fn Call.is_covered(self, first: Call) -> Bool {
       if is_usable(measurement, metric, @now, settings.max_clock_skew) {
         elapsed = measurement.at - first.now
         (elapsed == 0s or 0s < elapsed < settings.startup_delay)
-          and load_on(first.clamped(), measurement, metric) <= target_units(metric) * @clamped()
+          and load_on(first.current, measurement, metric) <= target_units(metric) * @clamped()
       }
     }
   }
@@ -135,7 +135,7 @@ pub fn never_reorders(start: State, first: Call, later: [Call]) -> ProofOnly<Boo
   for call in later {
     invariant is_kept and first.now <= latest and state.has_seen(first.now)
     invariant if still_matters(first.now, first.policy.settings, latest) {
-      state.size_at(first.now) == first.clamped()
+      state.size_at(first.now) == real_size(first.current)
     }
 
     if call.now < latest { break }

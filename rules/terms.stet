@@ -32,6 +32,10 @@ pub spec fn within_bounds<K: Owned>(settings: Settings<K>, capacity: Int) -> Int
   min(max(capacity, settings.min), settings.max)
 }
 
+// How many units a caller has, whatever the bounds. A number that no fleet could have is taken to
+// mean the nearest that one could.
+pub spec fn real_size(current: Int) -> Int { min(max(current, 0), Size.largest()) }
+
 pub spec fn is_usable<K: Owned + Equal>(
   measurement: Measurement<K>,
   metric: Metric<K>,

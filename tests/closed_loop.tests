@@ -1,6 +1,6 @@
 // Follows the recommendations with a simulated fleet, whose averages come from the servers that
 // have really started. The answers are judged by the true load, which the package never sees.
-import autoscale { Amount, Measurement, Metric, Settings, StepLimit }
+import autoscale { Amount, Measurement, Metric, Policy, Settings, StepLimit }
 import ./helpers { Caller, Signal, measured }
 
 type Seconds = Int where 0 <= it <= 4
@@ -115,6 +115,22 @@ test "under a changing load, no change goes past what the reported load needs" (
   var site = Site.new(setup)
   for (turn, load) in turns {
     before = site.caller.capacity
+    enough = needed(site.run(turn, load))
+    expect min(before, enough) <= site.caller.capacity <= max(before, enough)
+  }
+}
+
+test "nor does one if the bounds move, and leave the fleet outside them" (
+  setup: Setup,
+  turns: List<(Turn, Load, Servers, Servers)>,
+) {
+  var site = Site.new(setup)
+  for (turn, load, one_bound, other_bound) in turns {
+    low = min(one_bound, other_bound)
+    high = max(one_bound, other_bound)
+    site.caller.policy = Policy.new(Settings { ..setup.settings(), min: low, max: high })
+
+    before = site.caller.capacity.clamp(low, high)
     enough = needed(site.run(turn, load))
     expect min(before, enough) <= site.caller.capacity <= max(before, enough)
   }
