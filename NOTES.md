@@ -4,11 +4,10 @@
 - **Does "the current capacity" include what's still starting?** We say yes: it's everything that
   has been ordered, so every rule has one number to be measured from. The package works out how much
   of it is starting, from when it grew and the start-up delay.
-- **Is an average also measured from the clamped capacity?** We say yes, since the spec says "every
-  other rule". So 20 servers at 30%, under a maximum of 10, count as 10 servers at 30%. That
-  understates the load, and only the scale-down window and step limit keep the next change from being
-  too deep. Below the minimum, it overstates the load, and the units that make up the minimum aren't
-  counted as starting.
+- **Is an average over the clamped capacity, or the real one?** We say the real one, so 20 servers at
+  30%, under a maximum of 10, count as 10 servers at 60%. The spec measures "every other rule" from
+  the clamped capacity, and we take that to mean the tolerance, missing data, the windows and the
+  step limits. If it meant the load too, those 20 servers would be cut to 5, at 120% each.
 - **Is a step limit for each call, or for a period of time?** We say each call, since the spec says
   "each change". A program that calls twice as often can move twice as fast.
 

@@ -36,7 +36,7 @@ fn main() {
 demo/main.stet takes a simulated fleet through a burst of traffic and a monitoring outage.
 
 ## How it decides
-1. **The current capacity is clamped** to `min` and `max`, and everything else is measured from there.
+1. **The current capacity is clamped** to `min` and `max`, and every change is measured from there.
 2. **Each metric takes its newest usable measurement,** and the highest if several tie. One that's
    stale, negative or from the future isn't usable, and one with an unknown key is ignored.
    Measurements aren't remembered, so pass the latest that you have on every call.
@@ -54,11 +54,11 @@ call that was held.
 since the last call, the package takes the new units to have been ordered just after that call, and
 to carry no load for `startup_delay`. So act on a recommendation promptly, or not at all.
 
-An average is multiplied by the fleet's size when it was measured. Ten servers at 90%, with a target
-of 60%, ask for 15, and still ask for 15 while the other five start. Since units may start early, a
-rise counts only those that are ready, and a fall counts them all. A new state takes everything to be
-ready. If you can measure a total, prefer it, since it needs none of these assumptions, and can be
-measured when there's no capacity at all.
+An average is multiplied by the fleet's size when it was measured, even if that was outside the
+bounds. Ten servers at 90%, with a target of 60%, ask for 15, and still ask for 15 while the other
+five start. Since units may start early, a rise counts only those that are ready, and a fall counts
+them all. A new state takes everything to be ready. If you can measure a total, prefer it, since it
+needs none of these assumptions, and can be measured when there's no capacity at all.
 
 ## Settings
 `Policy.new` fails with a `SettingsError` if the bounds cross, there's no metric, a key is repeated,
@@ -92,7 +92,7 @@ Convert with `Amount(n)`, or `Amount.from_float(x, :half_even)`, which returns n
 | `reason` | `:on_target`, `:scale_up` or `:scale_down` if the demand was met. Otherwise `:missing_data`, `:minimum`, `:maximum`, `:up_window`, `:down_window`, `:up_step` or `:down_step`. It prints as a phrase. |
 | `demand` | The hungriest `metric` and the `capacity` that it asked for, or none if nothing was measured. |
 | `missing` | The required metrics that had no usable measurement. |
-| `starting` | How much of the current capacity is still starting. |
+| `starting` | How much of `current`, as you passed it, is still starting. |
 | `state` | Pass it to the next call. To keep it across restarts, use `json.encode` and `json.decode<State>`. It holds only recent history, so it doesn't grow with time. |
 
 ## What's proved
@@ -126,8 +126,8 @@ about several calls are in proved.stet. They're checked with Int, Text and a var
   range.
 
 **Capacity that's starting**
-- The state records each call's current capacity for the time since the call before, and keeps it for
-  as long as a usable measurement could depend on it under that policy.
+- The state records each call's `current`, without clamping it to the bounds, for the time since the
+  call before. It keeps that for as long as a usable measurement could depend on it under that policy.
 - A rise only orders units that some metric needs even if nothing that may still be starting was
   carrying load. So while an order is starting, no call adds to it for a load that it will cover.
   That second part is for calls that share a policy, with a clock that doesn't go back, where the
@@ -140,7 +140,8 @@ about several calls are in proved.stet. They're checked with Int, Text and a var
   changes: the reason, which of two equally hungry metrics is named, `starting`, and which of the
   fleet's sizes an average could be of when several share a moment or the clock was set back.
 - With a simulated fleet that follows the recommendations, where units start early and measurements
-  come late or are dated ahead: that a steady load settles, and that no change overshoots.
+  come late or are dated ahead: that a steady load settles, and that no change overshoots, even when
+  the bounds move past the fleet.
 - By examples: the defaults, which error a refusal gives, the printed phrases, that a steady load
   adds nothing to the state, and saving the state.
 

@@ -69,14 +69,22 @@ pub spec fn State.has_seen(self, at: Moment) -> Bool { @fleet.has_seen(at) }
 pub spec fn State.size_at(self, at: Moment) -> Int { @fleet.size_at(at) }
 
 // Brings the history up to the present.
-fn State.advance<K: Owned>(edit self, settings: Settings<K>, current: Size, now: Moment) {
+fn State.advance<K: Owned>(
+  edit self,
+  settings: Settings<K>,
+  current: Int,
+  clamped: Size,
+  now: Moment,
+) {
   // Nothing is known of the time before the first call, so it's taken to have needed all of the
   // current capacity. A restart that loses the state then can't cut a window short.
-  if @peaks.samples.is_empty() { @peaks.add_peak(now, current) }
+  if @peaks.samples.is_empty() { @peaks.add_peak(now, clamped) }
 
   @peaks.advance(now, settings.down_window)
   @troughs.advance(now, settings.up_window)
-  @fleet.advance(now, current, settings.lookback())
+
+  // An average is over the units that were really there, whatever the bounds allow.
+  @fleet.advance(now, current.clamp(0, Size.largest()), settings.lookback())
 }
 
 fn State.remember(edit self, situation: limits.Situation, now: Moment) {
@@ -98,7 +106,7 @@ pub data Decision<K: Owned> {
   demand: Demand<K>?,
   // The required metrics that had no usable measurement.
   missing: List<K>,
-  // How much of the current capacity is still starting.
+  // How much of `current`, as it was passed, is still starting.
   starting: Size,
   // Pass this to the next call.
   state: State,
@@ -241,7 +249,7 @@ pub fn Policy.decide<K: Owned + Equal + Copy>(
   }
 
   clamped: Size = current.clamp(@settings.min, @settings.max)
-  state.advance(@settings, clamped, now)
+  state.advance(@settings, current, clamped, now)
   survey = tracking.survey(@settings, measurements, state.fleet, clamped, now)
   situation = limits.Situation {
     current: clamped,

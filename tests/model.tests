@@ -162,7 +162,8 @@ fn Model.decide(edit self, readings: [Reading], capacity: Int, now: Int) -> Outc
   setup = @setup
   current = capacity.clamp(setup.min, setup.min + setup.room)
   if @sizes.is_empty() { @peaks.push((now, current)) }
-  @sizes.push((now, current))
+  size = max(capacity, 0)
+  @sizes.push((now, size))
 
   var demands = List<Demand<Signal>>(), missing = List<Signal>()
   for (key, rule) in setup.rules() {
@@ -207,7 +208,7 @@ fn Model.decide(edit self, readings: [Reading], capacity: Int, now: Int) -> Outc
 
   @peaks.push((now, if is_blind { max(demand, current) } else { demand }))
   if not is_blind or demand > current { @troughs.push((now, demand)) }
-  starting = current - @ready(@sizes.size - 1, now)
+  starting = size - @ready(@sizes.size - 1, now)
   Outcome { capacity: next, reason, demand: hungriest, missing, starting }
 }
 
