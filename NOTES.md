@@ -10,6 +10,23 @@
   step limits. If it meant the load too, those 20 servers would be cut to 5, at 120% each.
 - **Is a step limit for each call, or for a period of time?** We say each call, since the spec says
   "each change". A program that calls twice as often can move twice as fast.
+- **When did a change happen that the package didn't recommend?** We say just after the last call,
+  like any other. So if 10 servers report 90%, and somebody then makes them 20 before the next call,
+  it asks for 30 where 15 would do. If 20 report 45% and then 10 are lost, it asks for 8 where 15 are
+  needed. The alternative is to remember each recommendation, and read an average from before an
+  unexpected change as being of either size.
+- **Can a measurement's date be trusted?** We say yes, except that it may be ahead by up to
+  `max_clock_skew`. So an average that's taken just after a cut from 10 to 5, and dated just before
+  it, undoes the cut. One from before the clock was set back counts as new when its date comes round
+  again, which can take 10 servers at 90% to 15 and then to 23. The alternative is to allow for skew
+  in both directions, and to distrust the dates that a set-back repeats.
+- **Should a pause in the calls count as missing data?** We say no, since the spec's window holds the
+  demands that were computed. So after a pause that's longer than the scale-down window, one low
+  measurement can take the fleet to its minimum. The alternative is to start the window again, but
+  then a program that calls less often than that would never scale down.
+- **Should `min: 0` be refused when every metric is an average?** We say no, since the program may
+  have its own way to start a fleet. But an idle one falls to 0, and stays there for as long as
+  nothing reports an average above 0.
 
 ## Rules that must always hold
 "Current" means the current capacity, after it has been clamped to the bounds.
@@ -29,8 +46,7 @@
 - A demand that's exactly one window old is still within it. A window of 0 holds nothing back.
 - A window holds a change back, and never starts one.
 - The first call can scale up at once, whatever the scale-up window.
-- Time in which no call is made counts towards a window. So after a pause that's longer than the
-  scale-down window, one low measurement can scale down.
+- Time in which no call is made counts towards a window.
 - If the clock is set back, whatever was remembered from after the new time counts as happening now.
   An average that's dated no later than that could be of any size that the fleet has had from its
   date until just after the clock changed, so it only asks for what would be right for them all.

@@ -52,7 +52,9 @@ call that was held.
 ## Capacity that's starting
 `current` is everything that you've ordered, **including what's still starting.** When it has grown
 since the last call, the package takes the new units to have been ordered just after that call, and
-to carry no load for `startup_delay`. So act on a recommendation promptly, or not at all.
+to carry no load for `startup_delay`. When it has shrunk, the units are taken to have gone just after
+that call. So act on a recommendation promptly, or not at all. If the fleet changes in any other
+way, leave out the averages that were measured since the last call and before that change.
 
 An average is multiplied by the fleet's size when it was measured, even if that was outside the
 bounds. Ten servers at 90%, with a target of 60%, ask for 15, and still ask for 15 while the other
@@ -93,12 +95,16 @@ Convert with `Amount(n)`, or `Amount.from_float(x, :half_even)`, which returns n
 | `demand` | The hungriest `metric` and the `capacity` that it asked for, or none if nothing was measured. |
 | `missing` | The required metrics that had no usable measurement. |
 | `starting` | How much of `current`, as you passed it, is still starting. |
-| `state` | Pass it to the next call. To keep it across restarts, use `json.encode` and `json.decode<State>`. It holds only recent history, so it doesn't grow with time. |
+| `state` | Pass it to the next call. To keep it across restarts, use `json.encode` and `json.decode<State>`. It only reaches back as far as the windows, `max_age` and `startup_delay` need, so it doesn't grow with time. |
 
 ## What's proved
 These hold for any settings that are accepted, and any state, measurements and time. "Current" means
 the clamped capacity. The claims are on `Policy.decide`, in the terms of rules/terms.stet, and those
 about several calls are in proved.stet. They're checked with Int, Text and a variant as the key.
+
+What's proved about an average takes three things on trust: that each change to the fleet came just
+after a call, that units start within `startup_delay`, and that a measurement's date is right, or
+ahead by no more than `max_clock_skew`. If one of them fails, the load can be misread either way.
 
 **Limits**
 - The recommendation is within the bounds, and no change exceeds its step limit.
@@ -129,11 +135,10 @@ about several calls are in proved.stet. They're checked with Int, Text and a var
 - The state records each call's `current`, without clamping it to the bounds, for the time since the
   call before. It keeps that for as long as a usable measurement could depend on it under that policy.
 - A rise only orders units that some metric needs even if nothing that may still be starting was
-  carrying load. So while an order is starting, no call adds to it for a load that it will cover.
-  That second part is for calls that share a policy, with a clock that doesn't go back, where the
-  call that made the order wasn't at the same moment as the one before it.
-- These take it on trust that you act on a recommendation promptly, and that units start within
-  `startup_delay`.
+  carrying load. So no call adds to an order for a load that was measured while it was starting, and
+  that it will cover. That second part is for calls that share a policy and a state, with a clock
+  that doesn't go back, where the call that made the order wasn't at the same moment as the one
+  before it.
 
 ## What's only tested
 - Against a slow model, also with calls at one moment, a clock that's set back and a policy that
