@@ -1,4 +1,5 @@
 import autoscale { Amount, Decision, Measurement, Metric, Policy, Reason, Settings, State }
+import json
 
 pub type Signal = requests | queue | cpu
 
@@ -59,4 +60,16 @@ pub fn Caller.ask(
 
 pub fn Caller.sees(edit self, after: Duration, requests: Amount) -> (Int, Reason) {
   answer(@ask(after, [measured(:requests, requests, after)]))
+}
+
+// Saves the state and loads it again, as a program that exits between calls does.
+pub fn Caller.restart(edit self) { @state = json.decode<State>(json.encode(@state)) }
+
+// A state from before recommendations were saved. At noon, 50 units had a demand of 50.
+pub fn older_state() -> State {
+  json.decode<State>(
+    `{"peaks":{"samples":[{"at":"2027-01-15T12:00:00.000Z","demand":50}]},`
+      + `"troughs":{"samples":[{"at":"2027-01-15T12:00:00.000Z","demand":50}]},`
+      + `"fleet":{"spans":[{"until":"2027-01-15T12:00:00.000Z","capacity":50}]}}`
+  )
 }
