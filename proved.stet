@@ -1,7 +1,9 @@
 // Laws about several calls. This file is only here for its proofs, and users can't import it.
 // Each function makes some calls in turn, from any state, and returns true if they kept its law.
 import ./autoscale { Decision, Measurement, Policy, State }
-import ./rules/terms { is_usable, load_on, permits, real_size, still_matters, target_units }
+import ./rules/terms {
+  is_newest, is_usable, load_on, permits, real_size, still_matters, target_units,
+}
 
 // Each call has its own policy, and may come at any time, even before the one that it follows.
 pub data Call {
@@ -146,4 +148,66 @@ pub fn never_reorders(start: State, first: Call, later: [Call]) -> ProofOnly<Boo
   }
 
   proof_only(is_kept)
+}
+
+// Whether this capacity carries the load of each newest measurement that may have been taken
+// between two calls, if this many units were reporting it.
+spec fn Call.carries(self, capacity: Int, units: Int, first: Call, second: Call) -> Bool {
+  settings = @policy.settings
+  every metric in settings.metrics {
+    every measurement in @measurements {
+      if is_newest(measurement, metric, @measurements, @now, settings.max_clock_skew)
+          and first.now < measurement.at
+          and measurement.at - second.now < settings.max_clock_skew {
+        load_on(real_size(units), measurement, metric) <= target_units(metric) * capacity
+      }
+    }
+  }
+}
+
+// Whether some newest measurement needs the last unit of this capacity, if this many units were
+// reporting it, or else is from before two calls or from after what the second saw had started.
+spec fn Call.needs(self, capacity: Int, units: Int, first: Call, second: Call) -> Bool {
+  settings = @policy.settings
+  any metric in settings.metrics {
+    any measurement in @measurements {
+      is_newest(measurement, metric, @measurements, @now, settings.max_clock_skew)
+        and (measurement.at <= first.now
+          or measurement.at - second.now >= settings.max_clock_skew + settings.startup_delay
+          or load_on(real_size(units), measurement, metric) > target_units(metric) * (capacity - 1))
+    }
+  }
+}
+
+// An unexpected change may have come at any moment between the first call and the next. Whichever
+// size an average from that time was of, no call cuts below what its load needs, or orders a unit
+// that its load doesn't need. The later calls share a policy, and the clock doesn't go back.
+pub fn suits_either_size(start: State, first: Call, later: [Call], units: Int) -> ProofOnly<Bool> {
+  proved require later.size > 0 and first.now < later[0].now
+  proved require units == first.current or units == later[0].current
+  proved require every call in later { identical(call.policy, later[0].policy) }
+
+  claim result
+
+  opening = first.make(start)
+  second = later[0]
+  spec is_unexpected =
+    real_size(second.current) != real_size(first.current) and second.current != opening.capacity
+
+  var state = opening.state, latest = second.now
+  spec var is_kept = true
+  for call in later {
+    invariant is_kept or not is_unexpected
+
+    if call.now < latest { break }
+    decision = call.make(state)
+    capacity = decision.capacity
+    spec is_kept = is_kept
+      and (capacity >= call.clamped() or call.carries(capacity, units, first, second))
+      and (capacity <= call.clamped() or call.needs(capacity, units, first, second))
+    state = decision.state
+    latest = call.now
+  }
+
+  proof_only(is_kept or not is_unexpected)
 }

@@ -4,6 +4,7 @@ import autoscale { Amount, Measurement, Metric, Policy, Settings, StepLimit }
 import ./helpers { Caller, Signal, measured }
 
 type Seconds = Int where 0 <= it <= 4
+type Wait = Int where 1 <= it <= 4
 type Servers = Int where 1 <= it <= 30
 
 // In percent of one server's CPU.
@@ -25,7 +26,7 @@ data Setup {
 
 // How one turn of the loop goes.
 data Turn {
-  wait: Int where 1 <= it <= 4,
+  wait: Wait,
   // The monitor reports what it saw this many turns ago.
   lag: Int where 0 <= it <= 2,
   // Its clock is this far ahead, up to the allowed skew.
@@ -33,6 +34,10 @@ data Turn {
   // The servers that are ordered start this much sooner than the delay says.
   early: Seconds?,
 }
+
+// Somebody else sets the fleet's size, in place of the last recommendation. Both times count from
+// the last call, and go no further than the next.
+data Outside { servers: Servers, resized_after: Wait, measured_after: Wait }
 
 fn step_limit(units: Servers?) -> StepLimit {
   if units is some(limit) { :units(limit) } else { :unlimited }
@@ -74,19 +79,41 @@ fn Site.new(setup: Setup) -> Site {
   }
 }
 
-// Measures, asks and follows the recommendation. Returns the true load behind what was reported.
-fn Site.run(edit self, turn: Turn, load: Load) -> Load {
-  @now += turn.wait
-  serving = @starts.count(start => start <= @now)
-  dated = @now + min(turn.ahead, @setup.skew)
+fn Site.resize(edit self, turn: Turn, servers: Int, at: Int) {
+  @starts.truncate(servers)
+  @starts.grow_to(servers, at + @setup.startup_delay - (turn.early else 0))
+}
+
+fn Site.measure(edit self, turn: Turn, load: Load, at: Int) {
+  serving = @starts.count(start => start <= at)
+  dated = at + min(turn.ahead, @setup.skew)
   measurement = measured(:cpu, Amount(load).div(serving, :floor), dated * 1s)
   @reports.push(Report { measurement, load })
+}
 
+// Makes the next call. Returns the true load behind what was reported.
+fn Site.ask(edit self, turn: Turn) -> Load {
+  @now += turn.wait
+  @caller.capacity = @starts.size
   report = @reports[max(@reports.size - 1 - turn.lag, 0)]
-  capacity = @caller.ask(@now * 1s, [report.measurement]).capacity
-  @starts.truncate(capacity)
-  @starts.grow_to(capacity, @now + @setup.startup_delay - (turn.early else 0))
+  _ = @caller.ask(@now * 1s, [report.measurement])
   report.load
+}
+
+// Follows the last recommendation at once, and later measures and asks.
+fn Site.run(edit self, turn: Turn, load: Load) -> Load {
+  @resize(turn, @caller.capacity, @now)
+  @measure(turn, load, @now + turn.wait)
+  @ask(turn)
+}
+
+fn Site.run_resized(edit self, turn: Turn, load: Load, outside: Outside) -> Load {
+  resized_at = @now + min(outside.resized_after, turn.wait)
+  measured_at = @now + min(outside.measured_after, turn.wait)
+  if measured_at < resized_at { @measure(turn, load, measured_at) }
+  @resize(turn, outside.servers, resized_at)
+  if measured_at >= resized_at { @measure(turn, load, measured_at) }
+  @ask(turn)
 }
 
 test "under a steady load, the fleet settles without overshooting or turning back" (
@@ -133,5 +160,24 @@ test "nor does one if the bounds move, and leave the fleet outside them" (
     before = site.caller.capacity.clamp(low, high)
     enough = needed(site.run(turn, load))
     expect min(before, enough) <= site.caller.capacity <= max(before, enough)
+  }
+}
+
+test "nor does one if somebody else resizes the fleet, at any moment between two calls" (
+  setup: Setup,
+  first: (Turn, Load),
+  turns: List<(Turn, Load, Outside?)>,
+) {
+  var site = Site.new(setup)
+  _ = site.run(first.0, first.1)
+  for (turn, load, outside) in turns {
+    reported = if outside is some(change) and change.servers != site.caller.capacity {
+      site.run_resized(turn, load, change)
+    } else {
+      site.run(turn, load)
+    }
+
+    before = site.starts.size
+    expect min(before, needed(reported)) <= site.caller.capacity <= max(before, needed(reported))
   }
 }

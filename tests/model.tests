@@ -76,13 +76,19 @@ fn Setup.settings(self) -> Settings<Signal> {
   }
 }
 
-// Each list holds a time and a capacity.
+// An unexpected change. `between` has each time at which the fleet could have had either size.
+// Those are in half seconds, so that there's one between calls that are a second apart.
+data Surprise { old_size: Int, new_size: Int, seen: Int, between: List<Int> }
+
+// Each pair holds a time and a capacity.
 data Model {
   setup: Setup,
   sizes: List<(Int, Int)> = [],
   peaks: List<(Int, Int)> = [],
   troughs: List<(Int, Int)> = [],
   set_back_to: Int? = none,
+  surprises: List<Surprise> = [],
+  recommended: Int = 0,
 }
 
 // The first call that was made in this second or later, or else the last call.
@@ -104,16 +110,32 @@ fn Model.ready(self, call: Int, second: Int) -> Int {
 fn Model.wanted(self, rule: Rule, reading: Reading, current: Int, now: Int) -> Int {
   earliest = now - reading.age - @setup.skew
   var latest = min(now - reading.age, now)
-  if @set_back_to is some(second) and latest <= second { latest = second + 1 }
+  var latest_half = latest * 2
+  if @set_back_to is some(second) and latest <= second {
+    latest = second + 1
+    latest_half = second * 2 + 1
+  }
+
+  var counts = List<Int>()
+  for call in @call_at(earliest)..=@call_at(latest) {
+    for units in @ready(call, earliest)..=@sizes[call].1 { counts.push(units) }
+  }
+
+  for surprise in @surprises {
+    for half in surprise.between.filter(half => half <= latest_half) {
+      if earliest * 2 <= half { counts.extend([surprise.old_size, surprise.new_size]) }
+      if earliest < surprise.seen + @setup.startup_delay {
+        counts.push(min(surprise.old_size, surprise.new_size))
+      }
+    }
+  }
 
   var answers = List<Int>()
-  for call in @call_at(earliest)..=@call_at(latest) {
-    for units in @ready(call, earliest)..=@sizes[call].1 {
-      load = reading.value * (if rule.is_average { max(units, 1) } else { 1 })
-      planned = rule.target * current
-      is_close = (load - planned).abs() * 10 <= planned * @setup.tolerance_tenths
-      answers.push(if is_close { current } else { load.ceil_div(rule.target) })
-    }
+  for units in counts {
+    load = reading.value * (if rule.is_average { max(units, 1) } else { 1 })
+    planned = rule.target * current
+    is_close = (load - planned).abs() * 10 <= planned * @setup.tolerance_tenths
+    answers.push(if is_close { current } else { load.ceil_div(rule.target) })
   }
 
   answers.sort()
@@ -126,6 +148,10 @@ fn Model.set_back(edit self, now: Int) {
   for edit entry in @sizes { entry.0 = min(entry.0, now) }
   for edit entry in @peaks { entry.0 = min(entry.0, now) }
   for edit entry in @troughs { entry.0 = min(entry.0, now) }
+  for edit surprise in @surprises {
+    surprise.seen = min(surprise.seen, now)
+    surprise.between = surprise.between.map(half => min(half, now * 2))
+  }
 }
 
 // Drops what the latest call had no use for. Only a new policy or an earlier time could want it
@@ -134,6 +160,7 @@ fn Model.forget(edit self, now: Int) {
   setup = @setup
   oldest = setup.rules().map(((_, rule)) => Int(rule.max_age)).max() else 0
   @sizes.retain(entry => now - entry.0 <= oldest + setup.skew + setup.startup_delay)
+  @surprises.retain(it => now - it.seen <= oldest + setup.skew + setup.startup_delay)
   @peaks.retain(entry => now - entry.0 <= setup.down_window)
   @troughs.retain(entry => now - entry.0 <= setup.up_window)
 }
@@ -163,6 +190,13 @@ fn Model.decide(edit self, readings: [Reading], capacity: Int, now: Int) -> Outc
   current = capacity.clamp(setup.min, setup.min + setup.room)
   if @sizes.is_empty() { @peaks.push((now, current)) }
   size = max(capacity, 0)
+  if @sizes.last() is some((previous, old_size)) and size != old_size and capacity != @recommended {
+    var between = List<Int>()
+    for half in previous * 2 + 1..now * 2 { between.push(half) }
+    if previous == now { between.push(now * 2) }
+    @surprises.push(Surprise { old_size, new_size: size, seen: now, between })
+  }
+
   @sizes.push((now, size))
 
   var demands = List<Demand<Signal>>(), missing = List<Signal>()
@@ -208,7 +242,13 @@ fn Model.decide(edit self, readings: [Reading], capacity: Int, now: Int) -> Outc
 
   @peaks.push((now, if is_blind { max(demand, current) } else { demand }))
   if not is_blind or demand > current { @troughs.push((now, demand)) }
-  starting = size - @ready(@sizes.size - 1, now)
+  @recommended = next
+
+  var starting = size - @ready(@sizes.size - 1, now)
+  for it in @surprises {
+    if now < it.seen + setup.startup_delay { starting = max(starting, size - it.old_size) }
+  }
+
   Outcome { capacity: next, reason, demand: hungriest, missing, starting }
 }
 
