@@ -10,11 +10,10 @@
   step limits. If it meant the load too, those 20 servers would be cut to 5, at 120% each.
 - **Is a step limit for each call, or for a period of time?** We say each call, since the spec says
   "each change". A program that calls twice as often can move twice as fast.
-- **When did a change happen that the package didn't recommend?** We say just after the last call,
-  like any other. So if 10 servers report 90%, and somebody then makes them 20 before the next call,
-  it asks for 30 where 15 would do. If 20 report 45% and then 10 are lost, it asks for 8 where 15 are
-  needed. The alternative is to remember each recommendation, and read an average from before an
-  unexpected change as being of either size.
+- **Could the fleet have had a third size between two calls?** We say no, since an average from around
+  an unexpected change is "of the old size or the new". But if 10 servers are raised to the
+  recommended 15 and report 45%, and then 3 are lost, it asks for 9 where 12 are needed. The
+  alternative is to allow for the recommended size too, which would hold back more changes.
 - **Can a measurement's date be trusted?** We say yes, except that it may be ahead by up to
   `max_clock_skew`. So an average that's taken just after a cut from 10 to 5, and dated just before
   it, undoes the cut. One from before the clock was set back counts as new when its date comes round
@@ -39,6 +38,8 @@
 5. The hungriest metric sets the demand, and I get it unless a bound, a window, a step limit or
    missing data holds it back.
 6. I never order capacity again for load that what's still starting will cover.
+7. Whenever between two calls an unexpected change came, an average from that time never cuts me
+   below what its load needs, and never orders a unit that its load doesn't need.
 
 ## Other rules
 - If the clamp makes the whole change, the reason is that bound, even while data is missing.
@@ -56,3 +57,5 @@
 - An average counts as being over at least one unit, so one above 0 starts an empty fleet.
 - An average from within `max_clock_skew` after a change may be from before it, so it only asks for
   what would be right either way.
+- Apart from `max_clock_skew`, an average that's dated exactly at a call is of the size that the call
+  saw. If an unexpected change came between two calls at that same moment, it could be of either size.

@@ -50,11 +50,16 @@ a whole `down_window` passes before a fall, after a restart that loses the state
 call that was held.
 
 ## Capacity that's starting
-`current` is everything that you've ordered, **including what's still starting.** When it has grown
-since the last call, the package takes the new units to have been ordered just after that call, and
-to carry no load for `startup_delay`. When it has shrunk, the units are taken to have gone just after
-that call. So act on a recommendation promptly, or not at all. If the fleet changes in any other
-way, leave out the averages that were measured since the last call and before that change.
+`current` is everything that you've ordered, **including what's still starting.** When it has changed
+to what the last call recommended, the package takes that to have happened just after that call, and
+any new units to carry no load for `startup_delay`. So act on a recommendation promptly, or not at
+all.
+
+Any other change, such as a resize by hand or a loss of servers, is *unexpected*, and may have come
+at any moment since the last call. An average that's dated between the two calls, or within
+`max_clock_skew` after the later one, only asks for what would be right for both the old size and
+the new. Units that the change adds count as starting until `startup_delay` after the call that first
+saw them.
 
 An average is multiplied by the fleet's size when it was measured, even if that was outside the
 bounds. Ten servers at 90%, with a target of 60%, ask for 15, and still ask for 15 while the other
@@ -102,9 +107,11 @@ These hold for any settings that are accepted, and any state, measurements and t
 the clamped capacity. The claims are on `Policy.decide`, in the terms of rules/terms.stet, and those
 about several calls are in proved.stet. They're checked with Int, Text and a variant as the key.
 
-What's proved about an average takes three things on trust: that each change to the fleet came just
-after a call, that units start within `startup_delay`, and that a measurement's date is right, or
-ahead by no more than `max_clock_skew`. If one of them fails, the load can be misread either way.
+What's proved about an average takes three things on trust: that the fleet changes at most once
+between two calls, and just after the first if it follows the recommendation; that units start within
+`startup_delay`, and those still starting are the first to go; and that a measurement's date is
+right, or ahead by no more than `max_clock_skew`. If one of them fails, the load can be misread
+either way.
 
 **Limits**
 - The recommendation is within the bounds, and no change exceeds its step limit.
@@ -140,13 +147,21 @@ ahead by no more than `max_clock_skew`. If one of them fails, the load can be mi
   that doesn't go back, where the call that made the order wasn't at the same moment as the one
   before it.
 
+**Unexpected changes**
+- The state records each one, with both sizes and the time between the two calls, and keeps it for
+  as long as a usable measurement could depend on it. It puts no other change in doubt.
+- Whichever of the two sizes an average from that time was of, no call that goes by it cuts below
+  what its load needs, or orders a unit for it that its load doesn't need. The part about orders also
+  covers an average from while the added units count as starting. That's for two calls that are at
+  different moments, with one policy from the second on, and a clock that doesn't go back.
+
 ## What's only tested
 - Against a slow model, also with calls at one moment, a clock that's set back and a policy that
   changes: the reason, which of two equally hungry metrics is named, `starting`, and which of the
   fleet's sizes an average could be of when several share a moment or the clock was set back.
 - With a simulated fleet that follows the recommendations, where units start early and measurements
   come late or are dated ahead: that a steady load settles, and that no change overshoots, even when
-  the bounds move past the fleet.
+  the bounds move past the fleet, or it's resized from outside.
 - By examples: the defaults, which error a refusal gives, the printed phrases, that a steady load
   adds nothing to the state, and saving the state.
 

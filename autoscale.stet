@@ -39,7 +39,13 @@ pub fn Policy.new(take settings: Settings<K>) -> Policy<K> fails SettingsError {
 }
 
 // What one call leaves for the next. Keep one for each fleet.
-pub type State { peaks: Window, troughs: Window, fleet: Fleet }
+pub type State {
+  peaks: Window,
+  troughs: Window,
+  fleet: Fleet,
+  // What the latest call recommended. A state that was saved without it expects no change.
+  recommended: Size? = none,
+}
 
 // A program that exits between calls can save its state.
 pub State is Json
@@ -68,6 +74,21 @@ pub spec fn State.has_seen(self, at: Moment) -> Bool { @fleet.has_seen(at) }
 // How many units had been ordered at this moment.
 pub spec fn State.size_at(self, at: Moment) -> Int { @fleet.size_at(at) }
 
+// Whether the latest call came at this moment, with this many units.
+pub spec fn State.last_saw(self, at: Moment, size: Int) -> Bool {
+  @fleet.spans.last() is some(last) and last.until == at and last.capacity == size
+}
+
+// Whether the latest call recommended this capacity.
+pub spec fn State.expects(self, capacity: Int) -> Bool {
+  @recommended is some(recommended) and recommended == capacity
+}
+
+// Whether an unexpected change is remembered, as having come between calls at these times.
+pub spec fn State.was_resized(self, after: Moment, seen: Moment, from: Int, to: Int) -> Bool {
+  any resize in @fleet.resizes { resize.is_between(after, seen, from, to) }
+}
+
 // Brings the history up to the present.
 fn State.advance<K: Owned>(
   edit self,
@@ -84,7 +105,9 @@ fn State.advance<K: Owned>(
   @troughs.advance(now, settings.up_window)
 
   // An average is over the units that were really there, whatever the bounds allow.
-  @fleet.advance(now, current.clamp(0, Size.largest()), settings.lookback())
+  size: Size = current.clamp(0, Size.largest())
+  is_recommended = @recommended is some(capacity) and capacity == current
+  @fleet.advance(now, size, is_recommended, settings.lookback())
 }
 
 fn State.remember(edit self, situation: limits.Situation, now: Moment) {
@@ -167,6 +190,28 @@ pub fn Policy.decide<K: Owned + Equal + Copy>(
       result.state.size_at(at)
         == if (old state).has_seen(at) { (old state).size_at(at) } else { real_size(current) }
     }
+  }
+
+  // It also records a change that the last call didn't recommend, and keeps it while it matters.
+  claim result.state.last_saw(now, real_size(current)) and result.state.expects(result.capacity)
+  claim if (old state).fleet.spans.last() is some(last)
+      and last.capacity != real_size(current)
+      and not (old state).expects(current) {
+    result.state.was_resized(last.until, now, last.capacity, real_size(current))
+  }
+
+  claim every resize in (old state).fleet.resizes {
+    if max(resize.earliest, resize.latest) <= resize.seen <= now
+        and still_matters(resize.seen, @settings, now) {
+      result.state.fleet.resizes.has(resize)
+    }
+  }
+
+  // No other change is put in doubt.
+  claim every resize in result.state.fleet.resizes {
+    (any earlier in (old state).fleet.resizes { resize == earlier.no_later_than(now) })
+      or (not (old state).expects(current)
+        and (old state).fleet.changes_by(resize, now, real_size(current)))
   }
 
   // Nothing is ordered beyond the demand. Only a bound, a step limit or a demand within the window
@@ -267,6 +312,7 @@ pub fn Policy.decide<K: Owned + Equal + Copy>(
     proposal.reason = if current < clamped { :minimum } else { :maximum }
   }
 
+  state.recommended = proposal.capacity
   Decision {
     capacity: proposal.capacity,
     reason: proposal.reason,

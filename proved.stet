@@ -191,13 +191,19 @@ pub fn suits_either_size(start: State, first: Call, later: [Call], units: Int) -
 
   opening = first.make(start)
   second = later[0]
+  spec recommended = opening.capacity
   spec is_unexpected =
-    real_size(second.current) != real_size(first.current) and second.current != opening.capacity
+    real_size(second.current) != real_size(first.current) and second.current != recommended
 
   var state = opening.state, latest = second.now
   spec var is_kept = true
-  for call in later {
-    invariant is_kept or not is_unexpected
+  for at, call in later {
+    invariant second.now <= latest and (is_kept or not is_unexpected)
+    invariant if at == 0 {
+      state.last_saw(first.now, real_size(first.current)) and state.expects(recommended)
+    } else if is_unexpected and still_matters(second.now, second.policy.settings, latest) {
+      state.was_resized(first.now, second.now, real_size(first.current), real_size(second.current))
+    }
 
     if call.now < latest { break }
     decision = call.make(state)

@@ -3,12 +3,43 @@
 import json { Json }
 
 // The fleet had this capacity from just after the span before it, up to and including `until`. So a
-// change is dated to the call before the one that saw it, which is the call that recommended it.
+// change is dated to the call before the one that saw it. Unless that call recommended it, there's
+// a Resize too, which says how much later it may have come.
 pub data Span { until: Moment, capacity: Size }
+
+// A change that wasn't recommended. From `earliest` to `latest`, the fleet may have had either
+// size. Any units that it added count as starting from `seen`, the call that first saw them.
+pub data Resize { earliest: Moment, latest: Moment, seen: Moment, smaller: Size, larger: Size }
+
+// Each call saw one size, so only the time between them is in doubt, unless they share a moment.
+fn Resize.between(last: Span, now: Moment, capacity: Size) -> Resize {
+  has_time_passed = last.until < now
+  Resize {
+    earliest: if has_time_passed { last.until + 1us } else { now },
+    latest: if has_time_passed { now - 1us } else { now },
+    seen: now,
+    smaller: min(last.capacity, capacity),
+    larger: max(last.capacity, capacity),
+  }
+}
+
+// Whether this is a change between these sizes, which came between calls at these times.
+pub spec fn Resize.is_between(self, after: Moment, seen: Moment, from: Int, to: Int) -> Bool {
+  @earliest.micros() == min(after.micros() + 1, seen.micros())
+    and @latest.micros() == max(seen.micros() - 1, min(after, seen).micros())
+    and @seen == seen
+    and @smaller == min(from, to)
+    and @larger == max(from, to)
+}
+
+pub fn Resize.no_later_than(self, now: Moment) -> Resize {
+  Resize { ..self, earliest: min(@earliest, now), latest: min(@latest, now), seen: min(@seen, now) }
+}
 
 pub type Fleet {
   // The first reaches back forever, and the last forward.
   pub readonly spans: List<Span> = [],
+  pub readonly resizes: List<Resize> = [],
   // The time that the clock was last set back to.
   pub readonly set_back_to: Moment? = none,
 }
@@ -27,6 +58,13 @@ pub spec fn Fleet.has_seen(self, at: Moment) -> Bool {
 pub spec fn Fleet.size_at(self, at: Moment) -> Int {
   span = @spans.first_where(span => span.until >= at) else @spans.last()
   span?.capacity else 0
+}
+
+// Whether this resize is the change from the latest size to the one that a call sees now.
+pub spec fn Fleet.changes_by(self, resize: Resize, now: Moment, capacity: Int) -> Bool {
+  @spans.last() is some(last)
+    and last.capacity != capacity
+    and resize.is_between(last.until, now, last.capacity, capacity)
 }
 
 // If the clock was set back, the times up to then may have come round again, so they could mean
@@ -57,12 +95,53 @@ pub spec fn Fleet.smallest(self, earliest: Moment, latest: Moment) -> Int {
   min(@size_at(end), ended?.capacity else @size_at(end))
 }
 
+// The most units that may have been carrying load from `earliest` to `latest`, whenever each resize
+// came.
+pub spec fn Fleet.most(self, earliest: Moment, latest: Moment) -> Int {
+  claim result >= @largest(earliest, latest)
+  claim every resize in @resizes {
+    if resize.earliest <= latest and earliest <= resize.latest { resize.larger <= result }
+  }
+
+  end = @latest_meaning(latest)
+  doubt = @resizes
+    .filter(resize => resize.earliest <= end and earliest <= resize.latest)
+    .max_by(resize => resize.larger)
+  max(@largest(earliest, latest), doubt?.larger else 0)
+}
+
+// The fewest, if every new unit took the whole delay to start.
+pub spec fn Fleet.fewest(self, earliest: Moment, latest: Moment, startup_delay: Duration) -> Int {
+  claim result <= @smallest(earliest - max(startup_delay - 1us, 0s), latest)
+  claim every resize in @resizes {
+    if resize.earliest <= latest and earliest - resize.seen < startup_delay {
+      resize.smaller >= result
+    }
+  }
+
+  end = @latest_meaning(latest)
+  ready = @smallest(earliest - max(startup_delay - 1us, 0s), latest)
+  doubt = @resizes
+    .filter(
+      resize => resize.earliest <= end
+        and (earliest <= resize.latest or earliest - resize.seen < startup_delay)
+    )
+    .min_by(resize => resize.smaller)
+  min(ready, doubt?.smaller else ready)
+}
+
 // Limits on how many units were carrying load. One may start sooner than the delay says, so `most`
 // counts all that were ordered.
 pub data Headcount { fewest: Size, most: Size }
 
-// Records the current capacity, and forgets the spans that ended more than `memory` ago.
-pub fn Fleet.advance(edit self, now: Moment, capacity: Size, memory: Duration) {
+// Records the current capacity, and forgets whatever ended more than `memory` ago.
+pub fn Fleet.advance(
+  edit self,
+  now: Moment,
+  capacity: Size,
+  is_recommended: Bool,
+  memory: Duration,
+) {
   claim @spans.last() == Span { until: now, capacity }
 
   // What was recorded stays so, and the time since the last call gets the current capacity.
@@ -73,10 +152,34 @@ pub fn Fleet.advance(edit self, now: Moment, capacity: Size, memory: Duration) {
     }
   }
 
+  // A change that wasn't recommended is recorded as a resize, and nothing else is.
+  claim if (old @spans).last() is some(last) and last.capacity != capacity and not is_recommended {
+    @resizes.last() is some(resize) and (old self).changes_by(resize, now, capacity)
+  }
+
+  claim every resize in @resizes {
+    (not is_recommended and (old self).changes_by(resize, now, capacity))
+      or any earlier in old @resizes { resize == earlier.no_later_than(now) }
+  }
+
+  claim every resize in old @resizes {
+    if max(resize.earliest, resize.latest) <= now and 0s <= now - resize.seen <= memory {
+      @resizes.has(resize)
+    }
+  }
+
   // A fleet that keeps its size takes no more room.
   claim if (old @spans).last()?.capacity == capacity { @spans.size <= (old @spans).size }
 
-  if @spans.last() is some(last) and last.until > now { @set_back_to = now }
+  @resizes =
+    @resizes.filter(resize => now - resize.seen <= memory).map(resize => resize.no_later_than(now))
+
+  if @spans.last() is some(last) {
+    if last.until > now { @set_back_to = now }
+    if last.capacity != capacity and not is_recommended {
+      @resizes.push(Resize.between(last, now, capacity))
+    }
+  }
 
   // The `min` keeps the spans in order if the clock was set back.
   @spans = @spans
@@ -97,15 +200,40 @@ pub fn Fleet.headcount(
   require not @spans.is_empty()
   proved require earliest <= latest
 
+  claim result.fewest == @fewest(earliest, latest, startup_delay)
+  claim result.most == @most(earliest, latest)
+
+  var count = @count_spans(earliest, latest, startup_delay)
+  end = @reach(latest)
+  for resize in @resizes {
+    if resize.earliest > end { continue }
+    is_in_doubt = earliest <= resize.latest
+    if is_in_doubt { count.most = max(count.most, resize.larger) }
+    if is_in_doubt or earliest - resize.seen < startup_delay {
+      count.fewest = min(count.fewest, resize.smaller)
+    }
+  }
+
+  count
+}
+
+// If the clock was set back, the times up to then may have come round again, so they could mean
+// any size up to the one that the fleet had afterwards.
+fn Fleet.reach(self, at: Moment) -> Moment {
+  if @set_back_to is some(moment) { max(at, moment + 1us) } else { at }
+}
+
+// The headcount if every change came just after a call.
+fn Fleet.count_spans(self, earliest: Moment, latest: Moment, startup_delay: Duration) -> Headcount {
+  require not @spans.is_empty()
+  proved require earliest <= latest
+
   spec since = earliest - max(startup_delay - 1us, 0s)
 
   claim result.fewest == @smallest(since, latest)
   claim result.most == @largest(earliest, latest)
 
-  // If the clock was set back, the times up to then may have come round again, so they could mean
-  // any size up to the one that the fleet had afterwards.
-  end = if @set_back_to is some(moment) { max(latest, moment + 1us) } else { latest }
-
+  end = @reach(latest)
   first = @span_at(earliest)
   var count = Headcount { fewest: @ready(first, earliest, startup_delay), most: 0 }
   prove every i in 0..@spans.size {
@@ -140,7 +268,12 @@ pub fn Fleet.starting(self, now: Moment, startup_delay: Duration) -> Size {
   require not @spans.is_empty()
 
   last = @spans.size - 1
-  @spans[last].capacity - @ready(last, now, startup_delay)
+  var ready = @ready(last, now, startup_delay)
+  for resize in @resizes {
+    if now - resize.seen < startup_delay { ready = min(ready, resize.smaller) }
+  }
+
+  @spans[last].capacity - ready
 }
 
 fn Fleet.span_at(self, at: Moment) -> Size {

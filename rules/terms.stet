@@ -101,12 +101,6 @@ pub spec fn calls_for(load: Int, target: Int, current: Int, tolerance_percent: I
   min(load.ceil_div(target), Size.largest())
 }
 
-// The earliest moment at which units can have been ordered, and still be starting when this
-// measurement was taken.
-pub spec fn starting_since<K: Owned>(measurement: Measurement<K>, settings: Settings<K>) -> Moment {
-  measurement.at - settings.max_clock_skew - max(settings.startup_delay - 1us, 0s)
-}
-
 // The capacity that one measurement asks for. An average could be over any number of units in a
 // range, and asks for the smallest change that any of them calls for.
 pub spec fn asks_for<K: Owned>(
@@ -122,9 +116,10 @@ pub spec fn asks_for<K: Owned>(
   tolerance = settings.tolerance_percent
   if metric.target is :per_unit(_) { return calls_for(value, target, current, tolerance) }
 
+  earliest = measurement.at - settings.max_clock_skew
   latest = min(measurement.at, now)
-  fewest = fleet.smallest(starting_since(measurement, settings), latest)
-  most = fleet.largest(measurement.at - settings.max_clock_skew, latest)
+  fewest = fleet.fewest(earliest, latest, settings.startup_delay)
+  most = fleet.most(earliest, latest)
   low = calls_for(value * max(fewest, 1), target, current, tolerance)
   high = calls_for(value * max(most, 1), target, current, tolerance)
   min(max(current, low), high)
@@ -183,7 +178,7 @@ pub spec fn load_on<K: Owned>(units: Int, measurement: Measurement<K>, metric: M
 }
 
 // Whether this capacity keeps an average at or under its target, even if all that had been ordered
-// was carrying load when it was measured.
+// was carrying load when it was measured, and whenever a resize came.
 pub spec fn carries_average<K: Owned + Equal>(
   capacity: Int,
   metric: Metric<K>,
@@ -193,18 +188,16 @@ pub spec fn carries_average<K: Owned + Equal>(
   max_clock_skew: Duration,
 ) -> Bool {
   every measurement in measurements {
-    every at: Moment {
-      if metric.target is :average(_)
-          and is_newest(measurement, metric, measurements, now, max_clock_skew)
-          and measurement.at - max_clock_skew <= at <= min(measurement.at, now) {
-        load_on(fleet.size_at(at), measurement, metric) <= target_units(metric) * capacity
-      }
+    if metric.target is :average(_)
+        and is_newest(measurement, metric, measurements, now, max_clock_skew) {
+      most = fleet.most(measurement.at - max_clock_skew, min(measurement.at, now))
+      load_on(most, measurement, metric) <= target_units(metric) * capacity
     }
   }
 }
 
 // Whether a metric needs the last unit of this capacity, even if nothing that could still have been
-// starting was carrying load when it was measured.
+// starting was carrying load when it was measured, and whenever a resize came.
 pub spec fn needs_all<K: Owned + Equal>(
   capacity: Int,
   metric: Metric<K>,
@@ -214,12 +207,10 @@ pub spec fn needs_all<K: Owned + Equal>(
   now: Moment,
 ) -> Bool {
   any measurement in measurements {
+    earliest = measurement.at - settings.max_clock_skew
+    fewest = fleet.fewest(earliest, min(measurement.at, now), settings.startup_delay)
     is_newest(measurement, metric, measurements, now, settings.max_clock_skew)
-      and every at: Moment {
-        if starting_since(measurement, settings) <= at <= min(measurement.at, now) {
-          load_on(fleet.size_at(at), measurement, metric) > target_units(metric) * (capacity - 1)
-        }
-      }
+      and load_on(fewest, measurement, metric) > target_units(metric) * (capacity - 1)
   }
 }
 

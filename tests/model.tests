@@ -125,7 +125,7 @@ fn Model.wanted(self, rule: Rule, reading: Reading, current: Int, now: Int) -> I
     for half in surprise.between.filter(half => half <= latest_half) {
       if earliest * 2 <= half { counts.extend([surprise.old_size, surprise.new_size]) }
       if earliest < surprise.seen + @setup.startup_delay {
-        counts.push(min(surprise.old_size, surprise.new_size))
+        counts.push(min(counts[0], surprise.old_size))
       }
     }
   }

@@ -27,7 +27,8 @@ test "a state that's saved between calls gives the same answers" (calls: List<(u
 test "a saved state keeps its format" {
   text = `{"peaks":{"samples":[{"at":"2027-01-15T12:00:00.000001Z","demand":15}]},`
     + `"troughs":{"samples":[{"at":"2027-01-15T12:00:00.000001Z","demand":15}]},`
-    + `"fleet":{"spans":[{"until":"2027-01-15T12:00:00.000001Z","capacity":10}]}}`
+    + `"fleet":{"spans":[{"until":"2027-01-15T12:00:00.000001Z","capacity":10}],"resizes":[]},`
+    + `"recommended":15}`
 
   var caller = Caller.new(with_history(), 10)
   _ = caller.ask(1us, [measured(:cpu, 90)])
@@ -39,8 +40,24 @@ test "a saved state says when the clock was set back" {
   _ = caller.ask(1h, [])
   _ = caller.ask(0s, [])
   text = json.encode(caller.state)
-  expect text.ends_with(`"capacity":10}],"set_back_to":"2027-01-15T12:00:00.000Z"}}`)
+  expect text.ends_with(
+    `"capacity":10}],"resizes":[],"set_back_to":"2027-01-15T12:00:00.000Z"},"recommended":10}`
+  )
   expect json.encode(json.decode<State>(text)) == text
+}
+
+test "it says when an unexpected change may have come, for as long as that matters" {
+  var caller = Caller.new(with_history(), 10)
+  _ = caller.ask(0s, [])
+  caller.capacity = 20
+  _ = caller.ask(1m, [])
+  expect json.encode(caller.state).contains(
+    `"resizes":[{"earliest":"2027-01-15T12:00:00.000001Z","latest":"2027-01-15T12:00:59.999999Z",`
+      + `"seen":"2027-01-15T12:01:00.000Z","smaller":10,"larger":20}]`
+  )
+
+  _ = caller.ask(7m, [])
+  expect json.encode(caller.state).contains(`"resizes":[]`)
 }
 
 test "a damaged state is refused" {
