@@ -24,20 +24,25 @@ fn has_left(window: Duration, since: Moment, now: Moment) -> Bool {
   window == 0s or now - since > window
 }
 
-// No call scales down below the first one's demand, until that has left the scale-down window. If
-// the clock is set back, the window is measured from the earliest time.
+// No call scales down below the first one's demand, until that has left the scale-down window. It
+// can't have left by the next call, however late, unless the window is 0. After a pause, the window
+// is measured from that call, and if the clock is set back, from the earliest time. A call that was
+// held for missing data counts as a demand for its current capacity.
 pub fn keeps_demand(start: State, first: Call, later: [Call]) -> Bool {
   claim result
 
   opening = first.make(start)
-  demand = opening.demand else return true
+  asked = opening.demand?.capacity else first.clamped()
+  demand = if opening.missing.is_empty() { asked } else { max(asked, first.clamped()) }
   var state = opening.state, since = first.now
-  for call in later {
-    invariant state.remembers(since, demand.capacity)
+  for at, call in later {
+    invariant state.remembers(since, demand)
 
-    if has_left(call.policy.settings.down_window, since, call.now) { break }
+    window = call.policy.settings.down_window
+    if at == 0 and call.now - first.now > window { since = call.now }
+    if has_left(window, since, call.now) { break }
     decision = call.make(state)
-    if decision.capacity < call.clamped() and decision.capacity < demand.capacity { return false }
+    if decision.capacity < call.clamped() and decision.capacity < demand { return false }
     state = decision.state
     since = min(since, call.now)
   }

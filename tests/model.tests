@@ -89,6 +89,7 @@ data Model {
   set_back_to: Int? = none,
   surprises: List<Surprise> = [],
   recommended: Int = 0,
+  last_demand: Int = 0,
 }
 
 // The first call that was made in this second or later, or else the last call.
@@ -189,6 +190,10 @@ fn Model.decide(edit self, readings: [Reading], capacity: Int, now: Int) -> Outc
   setup = @setup
   current = capacity.clamp(setup.min, setup.min + setup.room)
   if @sizes.is_empty() { @peaks.push((now, current)) }
+  if @sizes.last() is some((previous, _)) and now - previous > setup.down_window {
+    @peaks.push((now, @last_demand))
+  }
+
   size = max(capacity, 0)
   if @sizes.last() is some((previous, old_size)) and size != old_size and capacity != @recommended {
     var between = List<Int>()
@@ -240,7 +245,8 @@ fn Model.decide(edit self, readings: [Reading], capacity: Int, now: Int) -> Outc
   if setup.down_window == 0 { @peaks.clear() }
   if setup.up_window == 0 { @troughs.clear() }
 
-  @peaks.push((now, if is_blind { max(demand, current) } else { demand }))
+  @last_demand = if is_blind { max(demand, current) } else { demand }
+  @peaks.push((now, @last_demand))
   if not is_blind or demand > current { @troughs.push((now, demand)) }
   @recommended = next
 
