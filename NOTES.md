@@ -19,10 +19,6 @@
   it, undoes the cut. One from before the clock was set back counts as new when its date comes round
   again, which can take 10 servers at 90% to 15 and then to 23. The alternative is to allow for skew
   in both directions, and to distrust the dates that a set-back repeats.
-- **Should a pause in the calls count as missing data?** We say no, since the spec's window holds the
-  demands that were computed. So after a pause that's longer than the scale-down window, one low
-  measurement can take the fleet to its minimum. The alternative is to start the window again, but
-  then a program that calls less often than that would never scale down.
 - **Should `min: 0` be refused when every metric is an average?** We say no, since the program may
   have its own way to start a fleet. But an idle one falls to 0, and stays there for as long as
   nothing reports an average above 0.
@@ -40,6 +36,9 @@
 6. I never order capacity again for load that what's still starting will cover.
 7. Whenever between two calls an unexpected change came, an average from that time never cuts me
    below what its load needs, and never orders a unit that its load doesn't need.
+8. While I have a scale-down window, I'm never scaled down below the previous call's demand, however
+   long ago that was.
+9. If my load stays low and I have all my data, the window lets go in the end, however seldom I call.
 
 ## Other rules
 - If the clamp makes the whole change, the reason is that bound, even while data is missing.
@@ -47,7 +46,9 @@
 - A demand that's exactly one window old is still within it. A window of 0 holds nothing back.
 - A window holds a change back, and never starts one.
 - The first call can scale up at once, whatever the scale-up window.
-- Time in which no call is made counts towards a window.
+- Time in which no call is made counts towards a window, and a pause brings back only the last call's
+  demand. So it doesn't bring back the current capacity that a new state counted as.
+- A clock that's set back makes no pause.
 - If the clock is set back, whatever was remembered from after the new time counts as happening now.
   An average that's dated no later than that could be of any size that the fleet has had from its
   date until just after the clock changed, so it only asks for what would be right for them all.

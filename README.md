@@ -49,6 +49,11 @@ A new state, or a call that's held for missing data, counts as a demand for the 
 a whole `down_window` passes before a fall, after a restart that loses the state or after the last
 call that was held.
 
+A *pause* is a gap between two calls that's longer than the later one's `down_window`. The first call
+after it takes what the last call counted as its demand to have been made again now, so that holds
+back a fall for a whole window too. A program that calls less often than its window scales down one
+call late.
+
 ## Capacity that's starting
 `current` is everything that you've ordered, **including what's still starting.** When it has changed
 to what the last call recommended, the package takes that to have happened just after that call, and
@@ -124,7 +129,8 @@ either way.
   asks for, with the tolerance and rounding above, and it names a metric that asks for that much.
   For an average, that's worked out from the fleet's sizes as the state has recorded them.
 - No change goes past the demand. The capacity reaches it unless a bound, a step limit or a demand
-  that's remembered within the window stops it, or on the way down, missing data or a new state.
+  that's remembered within the window stops it, or on the way down, missing data, a new state or the
+  last demand before a pause.
 - A fall never leaves a metric's newest measurement over its target. For an average, that holds even
   if all that was recorded as ordered was carrying load when it was measured.
 
@@ -132,11 +138,14 @@ either way.
 - No fall goes below an earlier call's demand, until a call finds that it has left the scale-down
   window. A new state or a call that's held for missing data counts as a demand for the current
   capacity.
-- No rise goes above an earlier call's demand, until a call finds that it has left the scale-up
+- Unless the window is 0, no fall goes below the previous call's demand, however long ago that was.
+  After a pause, that demand holds for a whole window from the call that ends it.
+ above an earlier call's demand, until a call finds that it has left the scale-up
   window. The demand of a call that was held for missing data doesn't count.
 - Both let go. If every call after a given one has had its data, and a demand in some range, then
   once the window has passed that call, only a bound or a step limit keeps the capacity out of the
-  range.
+  range. If a pause follows that call, the scale-down window has to pass the next call too. No later
+  pause delays it, so it lets go however seldom you call.
 
 **Capacity that's starting**
 - The state records each call's `current`, without clamping it to the bounds, for the time since the

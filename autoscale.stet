@@ -68,6 +68,16 @@ pub spec fn State.remembers_dip(self, since: Moment, demand: Int) -> Bool {
   @troughs.dips_to(since, demand)
 }
 
+// Whether the latest call came at this moment, and counted as this demand.
+pub spec fn State.last_demanded(self, at: Moment, demand: Int) -> Bool {
+  @peaks.samples.last() is some(last) and last.at == at and last.demand == demand
+}
+
+// Whether a call at this time ends a pause, which brings back a demand at least this high.
+pub spec fn State.renews(self, window: Duration, now: Moment, demand: Int) -> Bool {
+  @peaks.samples.last() is some(last) and 0s < window < now - last.at and last.demand >= demand
+}
+
 // Whether the latest call came at this moment or after it.
 pub spec fn State.has_seen(self, at: Moment) -> Bool { @fleet.has_seen(at) }
 
@@ -89,25 +99,69 @@ pub spec fn State.was_resized(self, after: Moment, seen: Moment, from: Int, to: 
   any resize in @fleet.resizes { resize.is_between(after, seen, from, to) }
 }
 
-// Brings the history up to the present.
-fn State.advance<K: Owned>(
-  edit self,
-  settings: Settings<K>,
-  current: Int,
-  clamped: Size,
-  now: Moment,
-) {
-  // Nothing is known of the time before the first call, so it's taken to have needed all of the
-  // current capacity. A restart that loses the state then can't cut a window short.
-  if @peaks.samples.is_empty() { @peaks.add_peak(now, clamped) }
+// Nothing is known of the time before the first call, or of a pause in the calls. So that a restart
+// can't cut the scale-down window short, the first is taken to have needed all of the current
+// capacity, and the second as much as the last call did.
+fn State.unseen_demand(self, clamped: Size, now: Moment, down_window: Duration) -> Size? {
+  last = @peaks.samples.last() else return clamped
+  if now - last.at > down_window { last.demand } else { none }
+}
+
+// Brings both windows up to the present.
+fn State.advance_windows<K: Owned>(edit self, settings: Settings<K>, clamped: Size, now: Moment) {
+  spec down = settings.down_window
+  spec up = settings.up_window
+
+  claim if (old self).is_new() and down > 0s { @remembers(now, clamped) }
+  claim every demand: Int {
+    if (old self).renews(down, now, demand) { @remembers(now, demand) }
+  }
+
+  // They keep what's still within them.
+  claim every since: Moment {
+    every demand: Int {
+      if (old self).remembers(since, demand) and is_within(down, since, now) {
+        @remembers(min(since, now), demand)
+      }
+    }
+  }
+
+  claim every since: Moment {
+    every demand: Int {
+      if (old self).remembers_dip(since, demand) and is_within(up, since, now) {
+        @remembers_dip(min(since, now), demand)
+      }
+    }
+  }
+
+  // They hold nothing else.
+  claim every sample in @peaks.samples {
+    sample.at <= now
+      and is_within(down, sample.at, now)
+      and ((old self).remembers(sample.at, sample.demand)
+        or ((old self).is_new() and sample.demand == clamped)
+        or (old self).renews(down, now, sample.demand))
+  }
+
+  claim every sample in @troughs.samples {
+    sample.at <= now
+      and is_within(up, sample.at, now)
+      and (old self).remembers_dip(sample.at, sample.demand)
+  }
+
+  if @unseen_demand(clamped, now, settings.down_window) is some(demand) {
+    @peaks.add_peak(now, demand)
+  }
 
   @peaks.advance(now, settings.down_window)
   @troughs.advance(now, settings.up_window)
+}
+
+fn State.advance_fleet(edit self, current: Int, now: Moment, memory: Duration) {
+  is_recommended = @recommended is some(capacity) and capacity == current
 
   // An average is over the units that were really there, whatever the bounds allow.
-  size: Size = current.clamp(0, Size.largest())
-  is_recommended = @recommended is some(capacity) and capacity == current
-  @fleet.advance(now, size, is_recommended, settings.lookback())
+  @fleet.advance(now, current.clamp(0, Size.largest()), is_recommended, memory)
 }
 
 fn State.remember(edit self, situation: limits.Situation, now: Moment) {
@@ -215,7 +269,8 @@ pub fn Policy.decide<K: Owned + Equal + Copy>(
   }
 
   // Nothing is ordered beyond the demand. Only a bound, a step limit or a demand within the window
-  // keeps the capacity from reaching it, or on the way down, missing data or a new state.
+  // keeps the capacity from reaching it, or on the way down, missing data, a new state or the
+  // last demand before a pause.
   claim result.capacity <= max(from, result.demand?.capacity else from)
   claim if result.demand is some(demand) {
     result.capacity >= min(demand.capacity, @settings.max)
@@ -228,6 +283,7 @@ pub fn Policy.decide<K: Owned + Equal + Copy>(
     result.capacity <= max(demand.capacity, @settings.min)
       or not permits(@settings.down_step, from, from - result.capacity + 1)
       or lacks_required_data(@settings, measurements, now)
+      or (old state).renews(@settings.down_window, now, result.capacity)
       or (@settings.down_window > 0s
         and ((old state).is_new()
           or (old state).remembers(now - @settings.down_window, result.capacity)))
@@ -251,7 +307,16 @@ pub fn Policy.decide<K: Owned + Equal + Copy>(
     }
   }
 
-  // Likewise it's a ceiling for any rise, unless the call was held for missing data.
+  // The first call after a pause takes the last demand before it as made again.
+  spec asked = result.demand?.capacity else from
+  claim result.state.last_demanded(now, if is_blind { max(asked, from) } else { asked })
+  claim every demand: Int {
+    if (old state).renews(@settings.down_window, now, demand) {
+      result.capacity >= min(from, demand) and result.state.remembers(now, demand)
+    }
+  }
+
+  // Likewise a demand is a ceiling for any rise, unless its call was held for missing data.
   claim if result.demand is some(demand) and (not is_blind or demand.capacity > from) {
     result.state.remembers_dip(now, demand.capacity)
   }
@@ -271,6 +336,7 @@ pub fn Policy.decide<K: Owned + Equal + Copy>(
       if result.state.remembers(since, demand) and not (old state).remembers(since, demand) {
         demand <= (result.demand?.capacity else from)
           or (demand <= from and (is_blind or (old state).is_new()))
+          or (old state).renews(@settings.down_window, now, demand)
       }
     }
   }
@@ -279,7 +345,7 @@ pub fn Policy.decide<K: Owned + Equal + Copy>(
     every demand: Int {
       if result.state.remembers_dip(since, demand)
           and not (old state).remembers_dip(since, demand) {
-        result.demand is some(asked) and asked.capacity <= demand
+        result.demand is not none and asked <= demand
       }
     }
   }
@@ -294,7 +360,8 @@ pub fn Policy.decide<K: Owned + Equal + Copy>(
   }
 
   clamped: Size = current.clamp(@settings.min, @settings.max)
-  state.advance(@settings, current, clamped, now)
+  state.advance_windows(@settings, clamped, now)
+  state.advance_fleet(current, now, @settings.lookback())
   survey = tracking.survey(@settings, measurements, state.fleet, clamped, now)
   situation = limits.Situation {
     current: clamped,

@@ -2,7 +2,7 @@
 // Each function makes some calls in turn, from any state, and returns true if they kept its law.
 import ./autoscale { Decision, Measurement, Policy, State }
 import ./rules/terms {
-  is_newest, is_usable, load_on, permits, real_size, still_matters, target_units,
+  is_newest, is_usable, is_within, load_on, permits, real_size, still_matters, target_units,
 }
 
 // Each call has its own policy, and may come at any time, even before the one that it follows.
@@ -37,10 +37,13 @@ pub fn keeps_demand(start: State, first: Call, later: [Call]) -> Bool {
   var state = opening.state, since = first.now
   for at, call in later {
     invariant state.remembers(since, demand)
+    invariant if at == 0 { state.last_demanded(first.now, demand) }
 
     window = call.policy.settings.down_window
     if at == 0 and call.now - first.now > window { since = call.now }
     if has_left(window, since, call.now) { break }
+    prove state.remembers(since, demand)
+      or (since == call.now and state.renews(window, call.now, demand))
     decision = call.make(state)
     if decision.capacity < call.clamped() and decision.capacity < demand { return false }
     state = decision.state
@@ -76,7 +79,8 @@ pub fn waits_to_rise(start: State, first: Call, later: [Call]) -> Bool {
 // Both windows let go. Say that the first call comes before `since`, and that each later one has
 // all its required data, and a demand from `low` to `high`. Then once a direction's window no
 // longer reaches back before `since`, only a bound or a step limit keeps the capacity out of that
-// range.
+// range. If a pause follows the first call, the scale-down window has to pass the call that ends it
+// too. No later pause delays it, so it lets go however seldom the calls come.
 pub fn lets_go(
   start: State,
   first: Call,
@@ -91,10 +95,24 @@ pub fn lets_go(
 
   var state = first.make(start).state
   spec var is_kept = true
-  for call in later {
+  spec var resumed = first.now
+  for at, call in later {
     invariant is_kept and not state.is_new()
-    invariant not state.remembers(since, high + 1) and not state.remembers_dip(since, low - 1)
+    invariant not state.remembers_dip(since, low - 1) and (at > 0 or resumed == first.now)
+    invariant every moment: Moment {
+      every demand: Int {
+        if state.remembers(moment, demand) and demand > high { moment < since or moment <= resumed }
+      }
+    }
 
+    invariant every window: Duration {
+      every now: Moment {
+        if state.renews(window, now, high + 1) { at == 0 and now - first.now > window }
+      }
+    }
+
+    spec ends_pause = at == 0 and 0s < call.policy.settings.down_window < call.now - first.now
+    spec resumed = if ends_pause { call.now } else { resumed }
     decision = call.make(state)
     demand = decision.demand else break
     if not decision.missing.is_empty() or not (low <= demand.capacity <= high) { break }
@@ -106,7 +124,9 @@ pub fn lets_go(
     spec has_risen = decision.capacity >= min(low, settings.max)
       or not permits(settings.up_step, from, decision.capacity + 1 - from)
     spec is_kept = is_kept
-      and (has_fallen or call.now - since < settings.down_window)
+      and (has_fallen
+        or call.now - since < settings.down_window
+        or is_within(settings.down_window, resumed, call.now))
       and (has_risen or call.now - since < settings.up_window)
     state = decision.state
   }

@@ -3,7 +3,8 @@
 pub data Sample { at: Moment, demand: Size }
 
 // A window is used either for its highest demand or for its lowest. It drops each sample that a
-// newer one beats, so it never holds the same demand twice, and a steady load takes one sample.
+// newer one beats, so it never holds the same demand twice, and a steady load takes one sample. The
+// last sample is always the latest.
 pub data Window { samples: List<Sample> = [] }
 
 // Whether this holds a demand at least this high, from this time or later.
