@@ -1,27 +1,14 @@
 # Notes
 
 ## Open questions
-- **Does "the current capacity" include what's still starting?** We say yes: it's everything that
-  has been ordered, so every rule has one number to be measured from. The package works out how much
-  of it is starting, from when it grew and the start-up delay.
-- **Is an average over the clamped capacity, or the real one?** We say the real one, so 20 servers at
-  30%, under a maximum of 10, count as 10 servers at 60%. The spec measures "every other rule" from
-  the clamped capacity, and we take that to mean the tolerance, missing data, the windows and the
-  step limits. If it meant the load too, those 20 servers would be cut to 5, at 120% each.
-- **Is a step limit for each call, or for a period of time?** We say each call, since the spec says
-  "each change". A program that calls twice as often can move twice as fast.
 - **Could the fleet have had a third size between two calls?** We say no, since an average from around
   an unexpected change is "of the old size or the new". But if 10 servers are raised to the
   recommended 15 and report 45%, and then 3 are lost, it asks for 9 where 12 are needed. The
   alternative is to allow for the recommended size too, which would hold back more changes.
-- **Can a measurement's date be trusted?** We say yes, except that it may be ahead by up to
-  `max_clock_skew`. So an average that's taken just after a cut from 10 to 5, and dated just before
-  it, undoes the cut. One from before the clock was set back counts as new when its date comes round
-  again, which can take 10 servers at 90% to 15 and then to 23. The alternative is to allow for skew
-  in both directions, and to distrust the dates that a set-back repeats.
-- **Should `min: 0` be refused when every metric is an average?** We say no, since the program may
-  have its own way to start a fleet. But an idle one falls to 0, and stays there for as long as
-  nothing reports an average above 0.
+- **Which units does a loss take, while some are starting?** We say those that are starting, as in any
+  other fall. But if 10 are ready and 5 are starting, and 3 of the ready ones are lost, an average
+  over the other 7 is read as being over at least 10, and can order too many. The alternative is to
+  take an unexpected fall from the ready units, which would delay some rises.
 
 ## Rules that must always hold
 "Current" means the current capacity, after it has been clamped to the bounds.

@@ -72,6 +72,16 @@ five start. Since units may start early, a rise counts only those that are ready
 them all. A new state takes everything to be ready. If you can measure a total, prefer it, since it
 needs none of these assumptions, and can be measured when there's no capacity at all.
 
+## Take care with averages
+- **Date each one no earlier than it was taken.** Its date is trusted, apart from `max_clock_skew`.
+  One that's taken just after a cut from 10 to 5, but dated before it, is read as being over 10
+  units, and can undo the cut.
+- **When your clock is set back, drop the measurements that you took before that.** Otherwise one
+  counts as new when its date comes round again, which can take 10 servers at 90% to 15, and then 23.
+- **With `min: 0` and only averages, an idle fleet can fall to 0 and stay there,** since nothing is
+  left to report a load. To avoid that, set `min` to 1 or more, or add a `:per_unit` metric that's
+  measured outside the fleet, such as the length of its queue.
+
 ## Settings
 `Policy.new` fails with a `SettingsError` if the bounds cross, there's no metric, a key is repeated,
 a target isn't above 0, a duration is negative, or a number is outside the range given here.
