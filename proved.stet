@@ -217,25 +217,36 @@ pub fn suits_either_size(start: State, first: Call, later: [Call], units: Int) -
   opening = first.make(start)
   second = later[0]
   spec recommended = opening.capacity
-  spec is_unexpected =
-    real_size(second.current) != real_size(first.current) and second.current != recommended
+  spec old_size = real_size(first.current)
+  spec new_size = real_size(second.current)
+  spec is_unexpected = new_size != old_size and second.current != recommended
 
   var state = opening.state, latest = second.now
   spec var is_kept = true
   for at, call in later {
     invariant second.now <= latest and (is_kept or not is_unexpected)
     invariant if at == 0 {
-      state.last_saw(first.now, real_size(first.current)) and state.expects(recommended)
+      state.last_saw(first.now, old_size) and state.expects(recommended)
     } else if is_unexpected and still_matters(second.now, second.policy.settings, latest) {
-      state.was_resized(first.now, second.now, real_size(first.current), real_size(second.current))
+      state.was_resized(first.now, second.now, old_size, new_size)
     }
 
     if call.now < latest { break }
     decision = call.make(state)
     capacity = decision.capacity
-    spec is_kept = is_kept
-      and (capacity >= call.clamped() or call.carries(capacity, units, first, second))
-      and (capacity <= call.clamped() or call.needs(capacity, units, first, second))
+    spec is_enough = capacity >= call.clamped() or call.carries(capacity, units, first, second)
+    spec is_needed = capacity <= call.clamped() or call.needs(capacity, units, first, second)
+
+    // The resize is remembered for as long as a measurement from its time is usable, and so bounds
+    // both a fall and a rise.
+    prove if is_unexpected and still_matters(second.now, call.policy.settings, call.now) {
+      decision.state.was_resized(first.now, second.now, old_size, new_size)
+    }
+
+    prove if is_unexpected { is_enough }
+    prove if is_unexpected { is_needed }
+
+    spec is_kept = is_kept and is_enough and is_needed
     state = decision.state
     latest = call.now
   }
