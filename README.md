@@ -150,7 +150,7 @@ either way.
   capacity.
 - Unless the window is 0, no fall goes below the previous call's demand, however long ago that was.
   After a pause, that demand holds for a whole window from the call that ends it.
- above an earlier call's demand, until a call finds that it has left the scale-up
+- No rise goes above an earlier call's demand, until a call finds that it has left the scale-up
   window. The demand of a call that was held for missing data doesn't count.
 - Both let go. If every call after a given one has had its data, and a demand in some range, then
   once the window has passed that call, only a bound or a step limit keeps the capacity out of the
