@@ -1,17 +1,15 @@
 # Notes
 
 ## Open questions
-- **Could the fleet have had a third size between two calls?** We say no, since an average from around
-  an unexpected change is "of the old size or the new". But if 10 servers are raised to the
-  recommended 15 and report 45%, and then 3 are lost, it asks for 9 where 12 are needed. The
-  alternative is to allow for the recommended size too, which would hold back more changes.
-- **Which units does a loss take, while some are starting?** We say those that are starting, as in any
-  other fall. But if 10 are ready and 5 are starting, and 3 of the ready ones are lost, an average
-  over the other 7 is read as being over at least 10, and can order too many. The alternative is to
-  take an unexpected fall from the ready units, which would delay some rises.
+- **Should missing data let a scheduled capacity outlast its entry?** We say yes. A call that's held
+  for missing data counts as a demand for the current capacity, as it would without a schedule, even
+  if the floor put the fleet there. So with a 5-minute scale-down window and no data at 16:59, the 80
+  units of a day that ends at 17:00 stay through 17:04. The alternative is to leave the floor's units
+  out of that demand, which could cut a fleet whose load was unknown a minute before.
 
 ## Rules that must always hold
-"Current" means the current capacity, after it has been clamped to the bounds.
+"Current" means the current capacity, after it has been clamped to the bounds. The "floor" is the
+highest capacity of any entry of the schedule that's in force.
 
 1. I'm never told to run less than my minimum or more than my maximum.
 2. While a required measurement is missing or stale, I'm never told to run less than the current
@@ -19,13 +17,20 @@
 3. No recommendation is further from the current capacity than its step limit.
 4. I'm never scaled down below the highest demand within the scale-down window.
 5. The hungriest metric sets the demand, and I get it unless a bound, a window, a step limit or
-   missing data holds it back.
-6. I never order capacity again for load that what's still starting will cover.
+   missing data holds it back, or the floor is higher.
+6. Above the floor, I never order capacity again for load that what's still starting will cover.
 7. Whenever between two calls an unexpected change came, an average from that time never cuts me
-   below what its load needs, and never orders a unit that its load doesn't need.
+   below what its load needs, and never orders a unit above the floor that its load doesn't need.
+   This has two limits: the average is taken to be of the old size or the new, and a loss is taken
+   to be of the starting units first.
 8. While I have a scale-down window, I'm never scaled down below the previous call's demand, however
    long ago that was.
 9. If my load stays low and I have all my data, the window lets go in the end, however seldom I call.
+10. While an entry is in force, I'm never told to run less than its capacity, unless my maximum or my
+    scale-up step limit prevents it.
+11. A schedule never lowers an answer or raises one above the floor, so with no entry in force a call
+    answers as it would without one.
+12. No entry comes into force after a call and before its `next_scheduled`.
 
 ## Other rules
 - If the clamp makes the whole change, the reason is that bound, even while data is missing.
@@ -47,3 +52,8 @@
   what would be right either way.
 - Apart from `max_clock_skew`, an average that's dated exactly at a call is of the size that the call
   saw. If an unexpected change came between two calls at that same moment, it could be of either size.
+- An unknown time zone is refused even if no entry is weekly. Its name is case-sensitive.
+- An entry with a capacity of 0 is named in `scheduled` like any other.
+- If the clocks skip both the start and the end of a weekly entry, it's in force just for its
+  `startup_delay` and `lead` before the jump. It counts for `next_scheduled` even if those are 0.
+- A weekly entry only starts on dates in the years 0 to 9999.
