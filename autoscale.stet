@@ -7,6 +7,7 @@ must not panic
 import json { Json }
 import ./rules/fleet { Fleet }
 import ./rules/limits
+import ./rules/schedule
 import ./rules/settings as config
 import ./rules/steps
 import ./rules/terms {
@@ -18,13 +19,17 @@ import ./rules/window { Window }
 
 pub type Amount = config.Amount
 pub type Demand<K: Owned> = tracking.Demand<K>
+pub type Entry = schedule.Entry
 pub type Measurement<K: Owned> = tracking.Measurement<K>
 pub type Metric<K: Owned> = config.Metric<K>
+pub type Period = schedule.Period
 pub type Reason = limits.Reason
+pub type Scheduled = schedule.Scheduled
 pub type Settings<K: Owned> = config.Settings<K>
 pub type SettingsError = config.SettingsError
 pub type StepLimit = steps.StepLimit
 pub type Target = config.Target
+pub type When = schedule.When
 
 // Settings that have been checked. K is the type that names the metrics.
 pub type Policy<K: Owned + Equal> { pub readonly settings: Settings<K> }
@@ -185,6 +190,8 @@ pub data Decision<K: Owned> {
   missing: List<K>,
   // How much of `current`, as it was passed, is still starting.
   starting: Size,
+  // The entry that sets the floor, even if the load needs more, or none if no entry is in force.
+  scheduled: Scheduled?,
   // Pass this to the next call.
   state: State,
 }
@@ -363,12 +370,14 @@ pub fn Policy.decide<K: Owned + Equal + Copy>(
   state.advance_windows(@settings, clamped, now)
   state.advance_fleet(current, now, @settings.lookback())
   survey = tracking.survey(@settings, measurements, state.fleet, clamped, now)
+  scheduled = schedule.floor(@settings.schedule, @settings.startup_delay, now)
   situation = limits.Situation {
     current: clamped,
     demand: survey.hungriest?.capacity else clamped,
     is_data_missing: survey.is_incomplete(),
     recent_trough: state.troughs.lowest(),
     recent_peak: state.peaks.highest(),
+    floor: scheduled?.capacity else 0,
   }
 
   state.remember(situation, now)
@@ -386,6 +395,7 @@ pub fn Policy.decide<K: Owned + Equal + Copy>(
     demand: survey.hungriest,
     missing: survey.missing,
     starting: state.fleet.starting(now, @settings.startup_delay),
+    scheduled,
     state,
   }
 }

@@ -2,7 +2,7 @@
 import ./settings { Settings }
 
 // What decided the recommended capacity. If several limits give the same number, it's the one
-// that's listed first here.
+// that's listed first here, except that a floor which is reached is always `scheduled`.
 pub table Reason | description: Str {
   on_target      | "the capacity matches the demand"
   scale_up       | "the demand is higher"
@@ -14,6 +14,7 @@ pub table Reason | description: Str {
   down_window    | "held up by a higher demand within the scale-down window"
   up_step        | "held down by the scale-up step limit"
   down_step      | "held up by the scale-down step limit"
+  scheduled      | "held up by the schedule"
 }
 
 pub Reason is Shown {
@@ -38,6 +39,8 @@ pub data Situation {
   // These come from earlier calls, and are none if the window is empty.
   recent_trough: Size?,
   recent_peak: Size?,
+  // What the schedule asks for, or 0 if no entry is in force.
+  floor: Size,
 }
 
 // Whether data is missing, and what there is doesn't ask for more capacity.
@@ -57,8 +60,15 @@ pub fn restrain<K: Owned>(settings: Settings<K>, situation: Situation) -> Propos
   if situation.recent_trough is some(trough) { proposal.at_most(max(trough, current), :up_window) }
   if situation.recent_peak is some(peak) { proposal.at_least(min(peak, current), :down_window) }
 
-  proposal.at_most(settings.up_step.highest_from(current), :up_step)
+  highest = settings.up_step.highest_from(current)
+  proposal.at_most(highest, :up_step)
   proposal.at_least(settings.down_step.lowest_from(current), :down_step)
+
+  // The schedule comes last, since only the maximum and the step limit can hold it back.
+  var scheduled = Proposal { capacity: situation.floor, reason: :scheduled }
+  scheduled.at_most(settings.max, :maximum)
+  scheduled.at_most(highest, :up_step)
+  proposal.at_least(scheduled.capacity, scheduled.reason)
   proposal
 }
 

@@ -1,4 +1,5 @@
 // What a user configures, and which settings are refused.
+import ./schedule { Entry }
 import ./steps { StepLimit }
 
 // A measured value or a target, in whatever unit the metric has. It's a Decimal so that a load
@@ -45,9 +46,12 @@ pub data Settings<K: Owned> {
   // How far a measurement's clock may be ahead of the caller's. One that's dated any later isn't
   // used, since it would hide every real measurement and never go stale.
   max_clock_skew: Duration = 5s,
+  // Capacity to have ready at known times, whatever the load.
+  schedule: List<Entry> = [],
 }
 
-// A case that holds a number gives the metric's position in `Settings.metrics`, counted from 0.
+// A case that holds a number gives a position in `Settings.metrics` or `Settings.schedule`, counted
+// from 0.
 pub type SettingsError =
   | min_above_max
   | no_metrics
@@ -59,6 +63,9 @@ pub type SettingsError =
   | negative_window
   | negative_clock_skew
   | step_can_stall
+  | duplicate_entry(Size)
+  | negative_lead(Size)
+  | end_not_after_start(Size)
 
 pub SettingsError is Shown {
   fn text(self) -> Text {
@@ -73,6 +80,9 @@ pub SettingsError is Shown {
       :negative_window => "up_window and down_window can't be negative"
       :negative_clock_skew => "max_clock_skew can't be negative"
       :step_can_stall => "a step limit in percent must allow at least 1 unit"
+      :duplicate_entry(at) => "schedule[{at}] has the same name as an earlier entry"
+      :negative_lead(at) => "the lead of schedule[{at}] can't be negative"
+      :end_not_after_start(at) => "schedule[{at}] must end after it starts"
     }
   }
 }
@@ -93,6 +103,20 @@ pub fn Settings.problem<K: Owned + Equal>(self) -> SettingsError? {
     if metric.target.amount() <= 0 { return :target_not_positive(at) }
     if metric.max_age < 0s { return :negative_max_age(at) }
     if @metrics[..at].any(earlier => earlier.key == metric.key) { return :duplicate_metric(at) }
+  }
+
+  schedule_problem(@schedule)
+}
+
+fn schedule_problem(schedule: [Entry]) -> SettingsError? {
+  var names = Set<Text>()
+  for at, entry in schedule {
+    if names.has(entry.name) { return :duplicate_entry(at) }
+    names.add(entry.name)
+    if entry.lead < 0s { return :negative_lead(at) }
+    match entry.when {
+      :once(period) => if period.until <= period.from { return :end_not_after_start(at) }
+    }
   }
 
   none

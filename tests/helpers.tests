@@ -1,5 +1,8 @@
-import autoscale { Amount, Decision, Measurement, Metric, Policy, Reason, Settings, State }
+import autoscale {
+  Amount, Decision, Entry, Measurement, Metric, Period, Policy, Reason, Settings, State,
+}
 import json
+import time
 
 pub type Signal = requests | queue | cpu
 
@@ -72,4 +75,32 @@ pub fn older_state() -> State {
       + `"troughs":{"samples":[{"at":"2027-01-15T12:00:00.000Z","demand":50}]},`
       + `"fleet":{"spans":[{"until":"2027-01-15T12:00:00.000Z","capacity":50}]}}`
   )
+}
+
+// A time in UTC, such as "08:57" or "16:59:59", on Monday 2027-01-18 unless a date is given.
+pub fn utc(clock: Str, date: Str = "2027-01-18") -> Moment {
+  day = time.Date.parse(date) else panic("that's not a date")
+  day.at(time.TimeOfDay.parse(clock) else panic("that's not a time of day"))
+}
+
+pub fn once(name: Str, capacity: Size, from: Str, until: Str) -> Entry {
+  Entry { name, capacity, when: :once(Period { from: utc(from), until: utc(until) }) }
+}
+
+// From 1 to 100 servers, which each take 100 requests a second, and 3 minutes to start.
+pub fn with_schedule(schedule: List<Entry>) -> Settings<Signal> {
+  Settings {
+    min: 1,
+    max: 100,
+    metrics: [Metric { key: :requests, target: :per_unit(100) }],
+    startup_delay: 3m,
+    down_window: 0s,
+    schedule,
+  }
+}
+
+// Calls with one fresh measurement of the first metric, or with none.
+pub fn Caller.at(edit self, now: Moment, load: Amount? = 500) -> Decision<Signal> {
+  value = load else return @ask(now - noon, [])
+  @ask(now - noon, [measured(@policy.settings.metrics[0].key, value, now - noon)])
 }

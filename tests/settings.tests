@@ -1,5 +1,5 @@
-import autoscale { Metric, Policy, Settings, SettingsError }
-import ./helpers { Signal, plain }
+import autoscale { Entry, Metric, Policy, Settings, SettingsError }
+import ./helpers { Signal, once, plain, with_schedule }
 
 fn refusal(settings: Settings<Signal>) -> SettingsError? {
   _ = Policy.new(settings) catch problem { return problem }
@@ -55,6 +55,29 @@ test "a step limit in percent has to let a small fleet move" {
   expect refusal(Settings { ..plain(), down_step: :percent(50, at_least: 0) }) == :step_can_stall
 }
 
+fn with_second_entry(entry: Entry) -> Settings<Signal> {
+  with_schedule([once("day", 80, "09:00", "17:00"), entry])
+}
+
+test "an entry's capacity may be outside the bounds" {
+  expect refusal(with_second_entry(once("sale", each(0, 101), "12:00", "13:00"))) is none
+}
+
+test "two entries can't share a name" {
+  expect refusal(with_second_entry(once("day", 90, "12:00", "13:00"))) == :duplicate_entry(1)
+}
+
+test "a lead can't be negative" {
+  expect refusal(with_second_entry(Entry { ..once("sale", 90, "12:00", "13:00"), lead: -1us }))
+    == :negative_lead(1)
+}
+
+test "a once entry has to end after it starts" {
+  expect refusal(with_second_entry(once("sale", 90, "12:00", "12:00:00.001"))) is none
+  expect refusal(with_second_entry(once("sale", 90, "12:00", each("12:00", "11:00"))))
+    == :end_not_after_start(1)
+}
+
 test "a refusal says which metric is wrong" {
   expect "{SettingsError.target_not_positive(1)}" == "the target of metrics[1] must be above 0"
 }
@@ -70,6 +93,9 @@ test "each refusal says what to change" {
     (:negative_window, "up_window and down_window can't be negative"),
     (:negative_clock_skew, "max_clock_skew can't be negative"),
     (:step_can_stall, "a step limit in percent must allow at least 1 unit"),
+    (:duplicate_entry(1), "schedule[1] has the same name as an earlier entry"),
+    (:negative_lead(2), "the lead of schedule[2] can't be negative"),
+    (:end_not_after_start(3), "schedule[3] must end after it starts"),
   )
 
   expect "{problem}" == message

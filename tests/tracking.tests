@@ -96,5 +96,6 @@ test "each reason prints as a phrase" {
     "down_window: held up by a higher demand within the scale-down window",
     "up_step: held down by the scale-up step limit",
     "down_step: held up by the scale-down step limit",
+    "scheduled: held up by the schedule",
   ]
 }
