@@ -56,4 +56,4 @@ highest capacity of any entry of the schedule that's in force.
 - An entry with a capacity of 0 is named in `scheduled` like any other.
 - If the clocks skip both the start and the end of a weekly entry, it's in force just for its
   `startup_delay` and `lead` before the jump. It counts for `next_scheduled` even if those are 0.
-- A weekly entry only starts on dates in the years 0 to 9999.
+- A weekly entry only has starts and ends in the years 0 to 9999.

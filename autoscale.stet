@@ -29,6 +29,8 @@ pub type Settings<K: Owned> = config.Settings<K>
 pub type SettingsError = config.SettingsError
 pub type StepLimit = steps.StepLimit
 pub type Target = config.Target
+pub type Weekday = schedule.Weekday
+pub type Weekly = schedule.Weekly
 pub type When = schedule.When
 
 // Settings that have been checked. K is the type that names the metrics.

@@ -1,4 +1,5 @@
 // Capacity that's planned in advance, and which of it is in force at a given time.
+import time { Date, DayNumber, TimeOfDay }
 
 pub data Entry {
   name: Text,
@@ -8,10 +9,31 @@ pub data Entry {
   lead: Duration = 0s,
 }
 
-pub type When = once(Period)
+pub type When = once(Period) | weekly(Weekly)
 
 // From one moment up to, but not including, another.
 pub data Period { from: Moment, until: Moment }
+
+pub data Weekly {
+  // The days on which it starts.
+  days: List<Weekday>,
+  from: TimeOfDay,
+  // If this isn't later than `from`, it's on the next day.
+  until: TimeOfDay,
+  // Dates on which it doesn't start, such as holidays.
+  except_on: Set<Date> = Set(),
+}
+
+// The numbers are those of `Date.weekday`.
+pub table Weekday | number: Int {
+  monday          | 1
+  tuesday         | 2
+  wednesday       | 3
+  thursday        | 4
+  friday          | 5
+  saturday        | 6
+  sunday          | 7
+}
 
 // The entry that sets the floor, with its own capacity, whatever the bounds.
 pub data Scheduled { name: Text, capacity: Size }
@@ -33,9 +55,32 @@ pub fn floor(schedule: [Entry], startup_delay: Duration, now: Moment) -> Schedul
 fn When.is_in_force(self, notice: Duration, now: Moment) -> Bool {
   match self {
     :once(period) => period.is_in_force(notice, now)
+    :weekly(weekly) => weekly.is_in_force(notice, now)
   }
 }
 
 fn Period.is_in_force(self, notice: Duration, now: Moment) -> Bool {
   @from - now <= notice and now < @until
 }
+
+fn Weekly.is_in_force(self, notice: Duration, now: Moment) -> Bool {
+  // However long the notice, this ends at the first start that's still to come.
+  for day in day_of(now - 24h)..=day_of(now + notice) {
+    if @period_on(day) is some(period) and period.is_in_force(notice, now) { return true }
+  }
+
+  false
+}
+
+// The period that starts on this day, if there is one.
+fn Weekly.period_on(self, day: DayNumber) -> Period? {
+  date = Date.from_day_number(day)
+  weekday = date.weekday()
+  if not @days.any(chosen => chosen.number == weekday) or @except_on.has(date) { return none }
+
+  end_date = if @until > @from { date } else { try date.plus_days(1) }
+  Period { from: date.at(@from), until: end_date.at(@until) }
+}
+
+// The day in UTC, or the nearest that the calendar has.
+fn day_of(at: Moment) -> DayNumber { time.date(at).day_number() }

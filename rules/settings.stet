@@ -66,6 +66,7 @@ pub type SettingsError =
   | duplicate_entry(Size)
   | negative_lead(Size)
   | end_not_after_start(Size)
+  | no_weekday(Size)
 
 pub SettingsError is Shown {
   fn text(self) -> Text {
@@ -83,6 +84,7 @@ pub SettingsError is Shown {
       :duplicate_entry(at) => "schedule[{at}] has the same name as an earlier entry"
       :negative_lead(at) => "the lead of schedule[{at}] can't be negative"
       :end_not_after_start(at) => "schedule[{at}] must end after it starts"
+      :no_weekday(at) => "schedule[{at}] must have at least one weekday"
     }
   }
 }
@@ -116,6 +118,7 @@ fn schedule_problem(schedule: [Entry]) -> SettingsError? {
     if entry.lead < 0s { return :negative_lead(at) }
     match entry.when {
       :once(period) => if period.until <= period.from { return :end_not_after_start(at) }
+      :weekly(weekly) => if weekly.days.is_empty() { return :no_weekday(at) }
     }
   }
 

@@ -1,8 +1,7 @@
 // How the schedule's floor meets the other rules.
 import autoscale { Amount, Entry, Metric, Reason, Scheduled, Settings }
-import ./helpers { Caller, Signal, answer, older_state, once, utc, with_schedule }
+import ./helpers { Caller, Signal, answer, day, older_state, once, utc, with_schedule }
 
-fn day() -> Entry { once("day", 80, "09:00", "17:00") }
 fn shop() -> Settings<Signal> { with_schedule([day()]) }
 
 test "capacity is ready for the start, and goes at the end" {
@@ -27,7 +26,7 @@ test "an entry is in force to the microsecond" {
   (now, capacity) =
     each((utc("08:57") - 1us, 5), (utc("08:57"), 80), (utc("17:00") - 1us, 80), (utc("17:00"), 5))
 
-  var caller = Caller.new(shop(), 5)
+  var caller = Caller.new(with_schedule([each(day(), once("day", 80, "09:00", "17:00"))]), 5)
   expect caller.at(now).capacity == capacity
 }
 

@@ -1,5 +1,6 @@
 import autoscale {
-  Amount, Decision, Entry, Measurement, Metric, Period, Policy, Reason, Settings, State,
+  Amount, Decision, Entry, Measurement, Metric, Period, Policy, Reason, Settings, State, Weekday,
+  Weekly,
 }
 import json
 import time
@@ -77,14 +78,26 @@ pub fn older_state() -> State {
   )
 }
 
-// A time in UTC, such as "08:57" or "16:59:59", on Monday 2027-01-18 unless a date is given.
-pub fn utc(clock: Str, date: Str = "2027-01-18") -> Moment {
-  day = time.Date.parse(date) else panic("that's not a date")
-  day.at(time.TimeOfDay.parse(clock) else panic("that's not a time of day"))
+pub fn date_of(text: Str) -> time.Date { time.Date.parse(text) else panic("that's not a date") }
+
+fn time_of(text: Str) -> time.TimeOfDay {
+  time.TimeOfDay.parse(text) else panic("that's not a time of day")
 }
+
+// A time in UTC, such as "08:57" or "16:59:59", on Monday 2027-01-18 unless a date is given.
+pub fn utc(clock: Str, date: Str = "2027-01-18") -> Moment { date_of(date).at(time_of(clock)) }
 
 pub fn once(name: Str, capacity: Size, from: Str, until: Str) -> Entry {
   Entry { name, capacity, when: :once(Period { from: utc(from), until: utc(until) }) }
+}
+
+pub fn hours(days: List<Weekday>, from: Str, until: Str) -> Weekly {
+  Weekly { days, from: time_of(from), until: time_of(until) }
+}
+
+pub fn day() -> Entry {
+  opening = hours([:monday, :tuesday, :wednesday, :thursday, :friday], "09:00", "17:00")
+  Entry { name: "day", capacity: 80, when: :weekly(opening) }
 }
 
 // From 1 to 100 servers, which each take 100 requests a second, and 3 minutes to start.

@@ -1,5 +1,5 @@
 import autoscale { Entry, Metric, Policy, Settings, SettingsError }
-import ./helpers { Signal, once, plain, with_schedule }
+import ./helpers { Signal, day, hours, once, plain, with_schedule }
 
 fn refusal(settings: Settings<Signal>) -> SettingsError? {
   _ = Policy.new(settings) catch problem { return problem }
@@ -55,9 +55,7 @@ test "a step limit in percent has to let a small fleet move" {
   expect refusal(Settings { ..plain(), down_step: :percent(50, at_least: 0) }) == :step_can_stall
 }
 
-fn with_second_entry(entry: Entry) -> Settings<Signal> {
-  with_schedule([once("day", 80, "09:00", "17:00"), entry])
-}
+fn with_second_entry(entry: Entry) -> Settings<Signal> { with_schedule([day(), entry]) }
 
 test "an entry's capacity may be outside the bounds" {
   expect refusal(with_second_entry(once("sale", each(0, 101), "12:00", "13:00"))) is none
@@ -78,6 +76,11 @@ test "a once entry has to end after it starts" {
     == :end_not_after_start(1)
 }
 
+test "a weekly entry has to have a weekday" {
+  never_open = Entry { name: "night", capacity: 20, when: :weekly(hours([], "22:00", "06:00")) }
+  expect refusal(with_second_entry(never_open)) == :no_weekday(1)
+}
+
 test "a refusal says which metric is wrong" {
   expect "{SettingsError.target_not_positive(1)}" == "the target of metrics[1] must be above 0"
 }
@@ -96,6 +99,7 @@ test "each refusal says what to change" {
     (:duplicate_entry(1), "schedule[1] has the same name as an earlier entry"),
     (:negative_lead(2), "the lead of schedule[2] can't be negative"),
     (:end_not_after_start(3), "schedule[3] must end after it starts"),
+    (:no_weekday(4), "schedule[4] must have at least one weekday"),
   )
 
   expect "{problem}" == message
