@@ -5,6 +5,8 @@ pub module
 must not panic
 
 import json { Json }
+import tzdata
+import zone { Zone }
 import ./rules/fleet { Fleet }
 import ./rules/limits
 import ./rules/schedule
@@ -34,15 +36,21 @@ pub type Weekly = schedule.Weekly
 pub type When = schedule.When
 
 // Settings that have been checked. K is the type that names the metrics.
-pub type Policy<K: Owned + Equal> { pub readonly settings: Settings<K> }
+pub type Policy<K: Owned + Equal> { pub readonly settings: Settings<K>, zone: Zone }
   claim is_valid(@settings)
+
+// The zone follows from its name in the settings.
+pub Policy<K: Owned + Equal> is Equal {
+  fn equals(self, other: Policy<K>) -> Bool { @settings == other.settings }
+}
 
 pub fn Policy.new(take settings: Settings<K>) -> Policy<K> fails SettingsError {
   claim succeeds == is_valid(old settings)
   claim if succeeds { identical(result.settings, old settings) }
 
   if settings.problem() is some(problem) { fail problem }
-  Policy { settings }
+  zone = tzdata.load(settings.time_zone) else fail :unknown_time_zone
+  Policy { settings, zone }
 }
 
 // What one call leaves for the next. Keep one for each fleet.
@@ -372,7 +380,7 @@ pub fn Policy.decide<K: Owned + Equal + Copy>(
   state.advance_windows(@settings, clamped, now)
   state.advance_fleet(current, now, @settings.lookback())
   survey = tracking.survey(@settings, measurements, state.fleet, clamped, now)
-  scheduled = schedule.floor(@settings.schedule, @settings.startup_delay, now)
+  scheduled = schedule.floor(@settings.schedule, @zone, @settings.startup_delay, now)
   situation = limits.Situation {
     current: clamped,
     demand: survey.hungriest?.capacity else clamped,

@@ -1,5 +1,7 @@
 // Capacity that's planned in advance, and which of it is in force at a given time.
 import time { Date, DayNumber, TimeOfDay }
+import zone { LocalTime, Zone }
+import ./clocks { first_moment, last_moment, max_offset }
 
 pub data Entry {
   name: Text,
@@ -14,6 +16,7 @@ pub type When = once(Period) | weekly(Weekly)
 // From one moment up to, but not including, another.
 pub data Period { from: Moment, until: Moment }
 
+// Its days, times and dates are local ones, in the settings' time zone.
 pub data Weekly {
   // The days on which it starts.
   days: List<Weekday>,
@@ -39,11 +42,11 @@ pub table Weekday | number: Int {
 pub data Scheduled { name: Text, capacity: Size }
 
 // The highest entry that's in force, and the first listed in a tie.
-pub fn floor(schedule: [Entry], startup_delay: Duration, now: Moment) -> Scheduled? {
+pub fn floor(schedule: [Entry], zone: Zone, startup_delay: Duration, now: Moment) -> Scheduled? {
   var highest: Scheduled? = none
   for entry in schedule {
     if highest is some(other) and other.capacity >= entry.capacity { continue }
-    if entry.when.is_in_force(startup_delay + entry.lead, now) {
+    if entry.when.is_in_force(zone, startup_delay + entry.lead, now) {
       highest = Scheduled { name: entry.name, capacity: entry.capacity }
     }
   }
@@ -52,10 +55,10 @@ pub fn floor(schedule: [Entry], startup_delay: Duration, now: Moment) -> Schedul
 }
 
 // `notice` is how long before each start the entry comes into force.
-fn When.is_in_force(self, notice: Duration, now: Moment) -> Bool {
+fn When.is_in_force(self, zone: Zone, notice: Duration, now: Moment) -> Bool {
   match self {
     :once(period) => period.is_in_force(notice, now)
-    :weekly(weekly) => weekly.is_in_force(notice, now)
+    :weekly(weekly) => weekly.is_in_force(zone, notice, now)
   }
 }
 
@@ -63,23 +66,26 @@ fn Period.is_in_force(self, notice: Duration, now: Moment) -> Bool {
   @from - now <= notice and now < @until
 }
 
-fn Weekly.is_in_force(self, notice: Duration, now: Moment) -> Bool {
+fn Weekly.is_in_force(self, zone: Zone, notice: Duration, now: Moment) -> Bool {
   // However long the notice, this ends at the first start that's still to come.
-  for day in day_of(now - 24h)..=day_of(now + notice) {
-    if @period_on(day) is some(period) and period.is_in_force(notice, now) { return true }
+  for day in day_of(now - 24h - max_offset)..=day_of(now + notice + max_offset) {
+    if @period_on(day, zone) is some(period) and period.is_in_force(notice, now) { return true }
   }
 
   false
 }
 
 // The period that starts on this day, if there is one.
-fn Weekly.period_on(self, day: DayNumber) -> Period? {
+fn Weekly.period_on(self, day: DayNumber, zone: Zone) -> Period? {
   date = Date.from_day_number(day)
   weekday = date.weekday()
   if not @days.any(chosen => chosen.number == weekday) or @except_on.has(date) { return none }
 
   end_date = if @until > @from { date } else { try date.plus_days(1) }
-  Period { from: date.at(@from), until: end_date.at(@until) }
+  Period {
+    from: first_moment(zone, LocalTime { date, time: @from }),
+    until: last_moment(zone, LocalTime { date: end_date, time: @until }),
+  }
 }
 
 // The day in UTC, or the nearest that the calendar has.

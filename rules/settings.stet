@@ -48,6 +48,8 @@ pub data Settings<K: Owned> {
   max_clock_skew: Duration = 5s,
   // Capacity to have ready at known times, whatever the load.
   schedule: List<Entry> = [],
+  // The IANA name of the zone that the weekly entries are in, such as "America/New_York".
+  time_zone: Text = "UTC",
 }
 
 // A case that holds a number gives a position in `Settings.metrics` or `Settings.schedule`, counted
@@ -63,6 +65,7 @@ pub type SettingsError =
   | negative_window
   | negative_clock_skew
   | step_can_stall
+  | unknown_time_zone
   | duplicate_entry(Size)
   | negative_lead(Size)
   | end_not_after_start(Size)
@@ -81,6 +84,7 @@ pub SettingsError is Shown {
       :negative_window => "up_window and down_window can't be negative"
       :negative_clock_skew => "max_clock_skew can't be negative"
       :step_can_stall => "a step limit in percent must allow at least 1 unit"
+      :unknown_time_zone => "time_zone must be an IANA name, such as America/New_York"
       :duplicate_entry(at) => "schedule[{at}] has the same name as an earlier entry"
       :negative_lead(at) => "the lead of schedule[{at}] can't be negative"
       :end_not_after_start(at) => "schedule[{at}] must end after it starts"
@@ -89,7 +93,7 @@ pub SettingsError is Shown {
   }
 }
 
-// Returns the first reason to refuse these settings, if there is one.
+// Returns the first reason to refuse these settings, if there is one, apart from their time zone.
 pub fn Settings.problem<K: Owned + Equal>(self) -> SettingsError? {
   if @min > @max { return :min_above_max }
   if @metrics.is_empty() { return :no_metrics }

@@ -81,6 +81,17 @@ test "a weekly entry has to have a weekday" {
   expect refusal(with_second_entry(never_open)) == :no_weekday(1)
 }
 
+test "the time zone has to be known, even with no schedule" {
+  expect refusal(Settings { ..plain(), time_zone: "Europe/Berlin" }) is none
+  expect refusal(Settings { ..plain(), time_zone: each("Mars/Olympus", "", "europe/berlin") })
+    == :unknown_time_zone
+}
+
+test "two policies are equal if their settings are" {
+  expect Policy.new(plain()) == Policy.new(plain())
+  expect Policy.new(plain()) != Policy.new(Settings { ..plain(), time_zone: "Europe/Berlin" })
+}
+
 test "a refusal says which metric is wrong" {
   expect "{SettingsError.target_not_positive(1)}" == "the target of metrics[1] must be above 0"
 }
@@ -96,6 +107,7 @@ test "each refusal says what to change" {
     (:negative_window, "up_window and down_window can't be negative"),
     (:negative_clock_skew, "max_clock_skew can't be negative"),
     (:step_can_stall, "a step limit in percent must allow at least 1 unit"),
+    (:unknown_time_zone, "time_zone must be an IANA name, such as America/New_York"),
     (:duplicate_entry(1), "schedule[1] has the same name as an earlier entry"),
     (:negative_lead(2), "the lead of schedule[2] can't be negative"),
     (:end_not_after_start(3), "schedule[3] must end after it starts"),
