@@ -202,6 +202,8 @@ pub data Decision<K: Owned> {
   starting: Size,
   // The entry that sets the floor, even if the load needs more, or none if no entry is in force.
   scheduled: Scheduled?,
+  // The earliest moment after this call at which an entry comes into force, if any will.
+  next_scheduled: Moment?,
   // Pass this to the next call.
   state: State,
 }
@@ -406,6 +408,7 @@ pub fn Policy.decide<K: Owned + Equal + Copy>(
     missing: survey.missing,
     starting: state.fleet.starting(now, @settings.startup_delay),
     scheduled,
+    next_scheduled: schedule.next(@settings.schedule, @zone, @settings.startup_delay, now),
     state,
   }
 }

@@ -54,11 +54,30 @@ pub fn floor(schedule: [Entry], zone: Zone, startup_delay: Duration, now: Moment
   highest
 }
 
+// The earliest moment after now at which an entry comes into force, even one that already is.
+pub fn next(schedule: [Entry], zone: Zone, startup_delay: Duration, now: Moment) -> Moment? {
+  var earliest: Moment? = none
+  for entry in schedule {
+    notice = startup_delay + entry.lead
+    start = entry.when.first_start_after(zone, now + notice) else continue
+    earliest = min(start - notice, earliest else (start - notice))
+  }
+
+  earliest
+}
+
 // `notice` is how long before each start the entry comes into force.
 fn When.is_in_force(self, zone: Zone, notice: Duration, now: Moment) -> Bool {
   match self {
     :once(period) => period.is_in_force(notice, now)
     :weekly(weekly) => weekly.is_in_force(zone, notice, now)
+  }
+}
+
+fn When.first_start_after(self, zone: Zone, after: Moment) -> Moment? {
+  match self {
+    :once(period) => if period.from > after { period.from } else { none }
+    :weekly(weekly) => weekly.first_start_after(zone, after)
   }
 }
 
@@ -75,6 +94,18 @@ fn Weekly.is_in_force(self, zone: Zone, notice: Duration, now: Moment) -> Bool {
   false
 }
 
+fn Weekly.first_start_after(self, zone: Zone, after: Moment) -> Moment? {
+  var first: Moment? = none
+  for day in day_of(after - max_offset)..=last_day {
+    // From here on, no change of the clocks could make a day start sooner.
+    if first is some(start) and day > day_of(start + max_offset) { break }
+    period = @period_on(day, zone) else continue
+    if period.from > after { first = min(period.from, first else period.from) }
+  }
+
+  first
+}
+
 // The period that starts on this day, if there is one.
 fn Weekly.period_on(self, day: DayNumber, zone: Zone) -> Period? {
   date = Date.from_day_number(day)
@@ -87,6 +118,8 @@ fn Weekly.period_on(self, day: DayNumber, zone: Zone) -> Period? {
     until: last_moment(zone, LocalTime { date: end_date, time: @until }),
   }
 }
+
+const last_day = Date { year: 9999, month: 12, day: 31 }.day_number()
 
 // The day in UTC, or the nearest that the calendar has.
 fn day_of(at: Moment) -> DayNumber { time.date(at).day_number() }

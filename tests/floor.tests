@@ -8,10 +8,12 @@ test "capacity is ready for the start, and goes at the end" {
   var caller = Caller.new(shop(), 5)
   before = caller.at(utc("08:56:59"))
   expect answer(before) == (5, :on_target) and before.scheduled is none
+  expect before.next_scheduled == utc("08:57")
 
   opening = caller.at(utc("08:57"))
   expect answer(opening) == (80, :scheduled) and opening.demand?.capacity == 5
   expect opening.scheduled == Scheduled { name: "day", capacity: 80 }
+  expect opening.next_scheduled == utc("08:57", "2027-01-19")
 
   waiting = caller.at(utc("08:58"))
   expect waiting.capacity == 80 and waiting.starting == 75
@@ -109,6 +111,7 @@ test "a call without data counts as a demand for the units that it had, and not 
 test "the highest entry sets the floor, and the first listed wins a tie" {
   schedule = [day(), once("sale", 90, "12:00", "13:00"), once("audit", 90, "12:00", "14:00")]
   var caller = Caller.new(with_schedule(schedule), 5)
+  expect caller.at(utc("11:00")).next_scheduled == utc("11:57")
   for (clock, capacity, name) in [
     ("11:00", 80, "day"),
     ("11:57", 90, "sale"),
@@ -118,6 +121,20 @@ test "the highest entry sets the floor, and the first listed wins a tie" {
     decision = caller.at(utc(clock))
     expect decision.capacity == capacity and decision.scheduled?.name == name
   }
+}
+
+test "the next entry to come into force needn't be the next to start, or be listed first" {
+  sale = Entry { ..once("sale", 10, "13:00", "14:00"), lead: 2h }
+  var caller = Caller.new(with_schedule([once("audit", 90, "12:00", "14:00"), sale]), 5)
+  expect caller.at(utc("10:57") - 1us).next_scheduled == utc("10:57")
+  expect caller.at(utc("10:57")).next_scheduled == utc("11:57")
+  expect caller.at(utc("11:57")).next_scheduled is none
+}
+
+test "with no schedule, nothing is in force or to come" {
+  var caller = Caller.new(with_schedule([]), 5)
+  decision = caller.at(utc("12:00"))
+  expect decision.scheduled is none and decision.next_scheduled is none
 }
 
 test "an entry below the minimum is named, and changes nothing" {

@@ -27,6 +27,22 @@ test "a night ends on the next day, and a holiday stops the one that would start
   expect decide_at(friday_nights(), utc("05:59", "2027-01-23")).capacity == 5
 }
 
+test "the next start is after the holiday" {
+  now = utc("05:59", each("2027-01-16", "2027-01-23"))
+  expect decide_at(friday_nights(), now).next_scheduled == utc("21:57", "2027-01-29")
+}
+
+test "it's found after years of holidays too" {
+  closed = Set.of(date_of("2027-01-01").through(date_of("2036-12-31")))
+  expect decide_at(Weekly { ..friday_nights(), except_on: closed }, utc("12:00")).next_scheduled
+    == utc("21:57", "2037-01-02")
+}
+
+test "each start counts, even of an entry that's still in force" {
+  decision = decide_at(hours([:monday, :tuesday], "00:00", "00:00"), utc("12:00"))
+  expect decision.capacity == 20 and decision.next_scheduled == utc("23:57")
+}
+
 test "a holiday doesn't stop the night before it" {
   nights = Weekly { ..friday_nights(), days: [:thursday, :friday] }
   expect decide_at(nights, utc("05:59", "2027-01-22")).capacity == 20
@@ -50,4 +66,5 @@ test "the longest lead keeps an entry in force until the calendar ends" {
   expect decide_at(friday_nights(), utc("12:00"), longest).capacity == 20
   expect decide_at(friday_nights(), utc("12:00") - longest, longest).capacity == 20
   expect decide_at(friday_nights(), utc("12:00") + longest, longest).capacity == 5
+  expect decide_at(friday_nights(), utc("12:00"), longest).next_scheduled is none
 }

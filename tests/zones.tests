@@ -15,6 +15,8 @@ fn is_in_force(settings: Settings<Signal>, now: Moment) -> Bool {
 }
 
 fn expect_in_force(settings: Settings<Signal>, from: Moment, until: Moment) {
+  var caller = Caller.new(settings, 5)
+  expect caller.at(from - 24h).next_scheduled == from
   expect not is_in_force(settings, from - 1us)
   for minute in 0..(until - from) / 1m { expect is_in_force(settings, from + minute * 1m) }
   expect is_in_force(settings, until - 1us)
@@ -24,7 +26,9 @@ fn expect_in_force(settings: Settings<Signal>, from: Moment, until: Moment) {
 test "opening hours are local" {
   var caller = Caller.new(Settings { ..with_schedule([day()]), time_zone: "America/New_York" }, 5)
   expect caller.at(utc("21:59", "2027-03-12")).capacity == 80
-  expect caller.at(utc("22:00", "2027-03-12")).capacity == 5
+
+  closing = caller.at(utc("22:00", "2027-03-12"))
+  expect closing.capacity == 5 and closing.next_scheduled == utc("12:57", "2027-03-15")
 }
 
 test "a start that the clocks skip is at the jump" {
@@ -41,6 +45,13 @@ test "so is an end" {
 test "if they skip both, the entry is in force just while its units start" {
   settings = shift_in("America/New_York", hours([:sunday], "02:15", "02:45"))
   expect_in_force(settings, utc("06:57", "2027-03-14"), utc("07:00", "2027-03-14"))
+}
+
+test "that start counts even if nothing takes time to start" {
+  settings = shift_in("America/New_York", hours([:sunday], "02:15", "02:45"))
+  var caller = Caller.new(Settings { ..settings, startup_delay: 0s }, 5)
+  expect caller.at(utc("06:00", "2027-03-14")).next_scheduled == utc("07:00", "2027-03-14")
+  expect caller.at(utc("07:00", "2027-03-14")).scheduled is none
 }
 
 test "a time that comes twice is the first for a start, and the second for an end" {
