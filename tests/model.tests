@@ -1,7 +1,9 @@
 // Compares the package with a slow model, which keeps an entry for every call and counts in whole
 // seconds.
-import autoscale { Amount, Demand, Metric, Policy, Reason, Settings, StepLimit }
-import ./helpers { Caller, Signal, measured }
+import autoscale {
+  Amount, Demand, Entry, Metric, Period, Policy, Reason, Scheduled, Settings, StepLimit, When,
+}
+import ./helpers { Caller, Signal, measured, noon }
 
 // Small ranges make ties and exact boundaries common.
 type Few = Int where 0 <= it <= 4
@@ -11,6 +13,14 @@ type Load = Int where 0 <= it <= 12
 
 data Rule { target: Positive, is_average: Bool, is_required: Bool, max_age: Few }
 type Limit = unlimited | units(Few) | quarters(Few, Positive)
+
+// A once entry, which is named for its position. calendar.tests has the model of weekly ones.
+data Booking {
+  capacity: Int where 0 <= it <= 26,
+  from: Int where -4 <= it <= 30,
+  length: Int where 1 <= it <= 12,
+  lead: Few,
+}
 
 data Setup {
   min: Few,
@@ -24,6 +34,7 @@ data Setup {
   up_step: Limit,
   down_step: Limit,
   skew: Int where 0 <= it <= 2,
+  bookings: List<Booking>,
 }
 
 data Reading { key: Signal, value: Int where -1 <= it <= 30, age: Int where -3 <= it <= 5 }
@@ -52,6 +63,17 @@ fn Limit.step(self) -> StepLimit {
   }
 }
 
+fn Setup.schedule(self) -> List<Entry> {
+  var entries = List<Entry>()
+  for at, booking in @bookings {
+    from = noon + booking.from * 1s
+    when = When.once(Period { from, until: from + booking.length * 1s })
+    entries.push(Entry { name: "{at}", capacity: booking.capacity, when, lead: booking.lead * 1s })
+  }
+
+  entries
+}
+
 fn Setup.settings(self) -> Settings<Signal> {
   Settings {
     min: @min,
@@ -73,6 +95,7 @@ fn Setup.settings(self) -> Settings<Signal> {
     up_step: @up_step.step(),
     down_step: @down_step.step(),
     max_clock_skew: @skew * 1s,
+    schedule: @schedule(),
   }
 }
 
@@ -184,6 +207,23 @@ data Outcome {
   demand: Demand<Signal>?,
   missing: List<Signal>,
   starting: Int,
+  scheduled: Scheduled?,
+  next_scheduled: Moment?,
+}
+
+fn Setup.comes_into_force(self, booking: Booking) -> Int {
+  booking.from - @startup_delay - booking.lead
+}
+
+fn Setup.highest_in_force(self, now: Int) -> Scheduled? {
+  var in_force = List<Scheduled>()
+  for at, booking in @bookings {
+    if @comes_into_force(booking) <= now < booking.from + booking.length {
+      in_force.push(Scheduled { name: "{at}", capacity: booking.capacity })
+    }
+  }
+
+  in_force.first_where(it => in_force.all(other => other.capacity <= it.capacity))
 }
 
 fn Model.decide(edit self, readings: [Reading], capacity: Int, now: Int) -> Outcome {
@@ -238,6 +278,15 @@ fn Model.decide(edit self, readings: [Reading], capacity: Int, now: Int) -> Outc
     reason = :missing_data
   }
 
+  // Then it moves up one unit at a time towards the floor.
+  scheduled = setup.highest_in_force(now)
+  floor = scheduled?.capacity else 0
+  top = setup.min + setup.room
+  while next < floor and next < top and setup.up_step.allows(next + 1 - current, current) {
+    next += 1
+    reason = if next == floor { :scheduled } else if next == top { :maximum } else { :up_step }
+  }
+
   if next == current and capacity < current { reason = :minimum }
   if next == current and capacity > current { reason = :maximum }
 
@@ -255,7 +304,17 @@ fn Model.decide(edit self, readings: [Reading], capacity: Int, now: Int) -> Outc
     if now < it.seen + setup.startup_delay { starting = max(starting, size - it.old_size) }
   }
 
-  Outcome { capacity: next, reason, demand: hungriest, missing, starting }
+  to_come = setup.bookings.map(it => setup.comes_into_force(it)).filter(second => second > now)
+  next_scheduled = to_come.min().map(second => noon + second * 1s)
+  Outcome {
+    capacity: next,
+    reason,
+    demand: hungriest,
+    missing,
+    starting,
+    scheduled,
+    next_scheduled,
+  }
 }
 
 // The first rule that forbids going from the current capacity to this one.
@@ -297,11 +356,18 @@ fn Pair.compare(edit self, call: Call) {
     demand: decision.demand,
     missing: decision.missing,
     starting: decision.starting,
+    scheduled: decision.scheduled,
+    next_scheduled: decision.next_scheduled,
   }
 }
 
+// Each run is also made without its schedule, since a floor can hide what the other rules do.
+fn Setup.keeping_schedule(self, is_kept: Bool) -> Setup {
+  if is_kept { self } else { Setup { ..self, bookings: [] } }
+}
+
 test "every decision agrees with the model" (setup: Setup, calls: List<Call>) {
-  var pair = Pair.new(setup)
+  var pair = Pair.new(setup.keeping_schedule(each(false, true)))
   for call in calls {
     pair.now += call.wait
     pair.compare(call)
@@ -316,7 +382,8 @@ test "it still does if time stops or goes back, or the policy changes" (
   first: Call,
   later: List<(Gap, Call)>,
 ) {
-  var pair = Pair.new(setup)
+  has_schedule = each(false, true)
+  var pair = Pair.new(setup.keeping_schedule(has_schedule))
   pair.compare(first)
   for (gap, call) in later {
     match gap {
@@ -329,8 +396,8 @@ test "it still does if time stops or goes back, or the policy changes" (
       }
       :new_policy(changed) => {
         pair.model.forget(pair.now)
-        pair.model.setup = changed
-        pair.caller.policy = Policy.new(changed.settings())
+        pair.model.setup = changed.keeping_schedule(has_schedule)
+        pair.caller.policy = Policy.new(pair.model.setup.settings())
         pair.now += call.wait - 1
       }
     }
