@@ -10,6 +10,7 @@ import zone { Zone }
 import ./rules/fleet { Fleet }
 import ./rules/limits
 import ./rules/schedule
+import ./rules/schedule_terms { is_floor, is_in_force, is_next, is_valid_schedule }
 import ./rules/settings as config
 import ./rules/steps
 import ./rules/terms {
@@ -37,7 +38,7 @@ pub type When = schedule.When
 
 // Settings that have been checked. K is the type that names the metrics.
 pub type Policy<K: Owned + Equal> { pub readonly settings: Settings<K>, zone: Zone }
-  claim is_valid(@settings)
+  claim is_valid(@settings) and is_valid_schedule(@settings.schedule)
 
 // The zone follows from its name in the settings.
 pub Policy<K: Owned + Equal> is Equal {
@@ -45,12 +46,20 @@ pub Policy<K: Owned + Equal> is Equal {
 }
 
 pub fn Policy.new(take settings: Settings<K>) -> Policy<K> fails SettingsError {
-  claim succeeds == is_valid(old settings)
+  spec named = tzdata.load(old settings.time_zone)
+
+  claim succeeds
+    == (is_valid(old settings) and is_valid_schedule(old settings.schedule) and named is not none)
   claim if succeeds { identical(result.settings, old settings) }
+  claim if succeeds { named is some(zone) and identical(result.zone, zone) }
 
   if settings.problem() is some(problem) { fail problem }
   zone = tzdata.load(settings.time_zone) else fail :unknown_time_zone
   Policy { settings, zone }
+}
+
+pub spec fn Policy.is_in_force(self, entry: Entry, now: Moment) -> Bool {
+  is_in_force(entry, @zone, @settings.startup_delay, now)
 }
 
 // What one call leaves for the next. Keep one for each fleet.
@@ -226,6 +235,15 @@ pub fn Policy.decide<K: Owned + Equal + Copy>(
   claim permits(@settings.up_step, from, result.capacity - from)
   claim permits(@settings.down_step, from, from - result.capacity)
 
+  // The floor and the next entry depend only on the settings and the time.
+  spec floor = result.scheduled?.capacity else 0
+  claim is_floor(result.scheduled, @settings.schedule, @zone, @settings.startup_delay, now)
+  claim is_next(result.next_scheduled, @settings.schedule, @zone, @settings.startup_delay, now)
+
+  // Only the maximum or the step limit keeps the capacity below the floor.
+  claim result.capacity >= min(floor, @settings.max)
+    or not permits(@settings.up_step, from, result.capacity + 1 - from)
+
   // The demand is exactly what the hungriest metric asks for.
   claim is_hungriest(
     result.demand, @settings.metrics, measurements, @settings, result.state.fleet, from, now,
@@ -248,8 +266,8 @@ pub fn Policy.decide<K: Owned + Equal + Copy>(
     }
   }
 
-  // Scaling up never orders a unit for load that what's still starting will cover.
-  claim if result.capacity > from {
+  // Above the floor, scaling up never orders a unit for load that what's still starting will cover.
+  claim if result.capacity > max(from, floor) {
     any metric in @settings.metrics {
       needs_all(result.capacity, metric, measurements, @settings, result.state.fleet, now)
     }
@@ -287,10 +305,10 @@ pub fn Policy.decide<K: Owned + Equal + Copy>(
         and (old state).fleet.changes_by(resize, now, real_size(current)))
   }
 
-  // Nothing is ordered beyond the demand. Only a bound, a step limit or a demand within the window
-  // keeps the capacity from reaching it, or on the way down, missing data, a new state or the
-  // last demand before a pause.
-  claim result.capacity <= max(from, result.demand?.capacity else from)
+  // Nothing is ordered beyond both the demand and the floor. Only a bound, a step limit or a demand
+  // within the window keeps the capacity from reaching the demand, or on the way down, the floor,
+  // missing data, a new state or the last demand before a pause.
+  claim result.capacity <= max(max(from, floor), result.demand?.capacity else from)
   claim if result.demand is some(demand) {
     result.capacity >= min(demand.capacity, @settings.max)
       or not permits(@settings.up_step, from, result.capacity + 1 - from)
@@ -300,6 +318,7 @@ pub fn Policy.decide<K: Owned + Equal + Copy>(
 
   claim if result.demand is some(demand) {
     result.capacity <= max(demand.capacity, @settings.min)
+      or result.capacity <= floor
       or not permits(@settings.down_step, from, from - result.capacity + 1)
       or lacks_required_data(@settings, measurements, now)
       or (old state).renews(@settings.down_window, now, result.capacity)
@@ -308,12 +327,12 @@ pub fn Policy.decide<K: Owned + Equal + Copy>(
           or (old state).remembers(now - @settings.down_window, result.capacity)))
   }
 
-  // This call's demand is a floor for any fall, and stays one for as long as it's in the window.
+  // No fall goes below this call's demand, now or for as long as it's in the window.
   claim if result.demand is some(demand) {
     result.capacity >= min(from, demand.capacity) and result.state.remembers(now, demand.capacity)
   }
 
-  // So is the current capacity, if the state is new or the call was held for missing data.
+  // Nor below the current capacity, if the state is new or the call was held for missing data.
   claim if is_blind or ((old state).is_new() and @settings.down_window > 0s) {
     result.capacity >= from and result.state.remembers(now, from)
   }
@@ -335,7 +354,7 @@ pub fn Policy.decide<K: Owned + Equal + Copy>(
     }
   }
 
-  // Likewise a demand is a ceiling for any rise, unless its call was held for missing data.
+  // Likewise a demand limits any rise above the floor, unless its call was held for missing data.
   claim if result.demand is some(demand) and (not is_blind or demand.capacity > from) {
     result.state.remembers_dip(now, demand.capacity)
   }
@@ -343,7 +362,8 @@ pub fn Policy.decide<K: Owned + Equal + Copy>(
   claim every since: Moment {
     every demand: Int {
       if (old state).remembers_dip(since, demand) and is_within(@settings.up_window, since, now) {
-        result.capacity <= max(from, demand) and result.state.remembers_dip(min(since, now), demand)
+        result.capacity <= max(max(from, floor), demand)
+          and result.state.remembers_dip(min(since, now), demand)
       }
     }
   }

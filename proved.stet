@@ -19,6 +19,8 @@ fn Call.make(self, take state: State) -> Decision<Text> {
 
 fn Call.clamped(self) -> Int { @current.clamp(@policy.settings.min, @policy.settings.max) }
 
+fn floor_of(decision: Decision<Text>) -> Int { decision.scheduled?.capacity else 0 }
+
 // Whether something that happened at `since` is out of a window. One of 0 is turned off.
 fn has_left(window: Duration, since: Moment, now: Moment) -> Bool {
   window == 0s or now - since > window
@@ -53,8 +55,8 @@ pub fn keeps_demand(start: State, first: Call, later: [Call]) -> Bool {
   true
 }
 
-// Nor does any scale up above it, until it has left the scale-up window. A call that was held for
-// missing data doesn't count, since its real demand is unknown.
+// Nor does any scale up above both it and the floor, until it has left the scale-up window. A call
+// that was held for missing data doesn't count, since its real demand is unknown.
 pub fn waits_to_rise(start: State, first: Call, later: [Call]) -> Bool {
   claim result
 
@@ -68,7 +70,8 @@ pub fn waits_to_rise(start: State, first: Call, later: [Call]) -> Bool {
 
     if has_left(call.policy.settings.up_window, since, call.now) { break }
     decision = call.make(state)
-    if decision.capacity > call.clamped() and decision.capacity > demand.capacity { return false }
+    allowed = max(call.clamped(), floor_of(decision))
+    if decision.capacity > allowed and decision.capacity > demand.capacity { return false }
     state = decision.state
     since = min(since, call.now)
   }
@@ -78,9 +81,9 @@ pub fn waits_to_rise(start: State, first: Call, later: [Call]) -> Bool {
 
 // Both windows let go. Say that the first call comes before `since`, and that each later one has
 // all its required data, and a demand from `low` to `high`. Then once a direction's window no
-// longer reaches back before `since`, only a bound or a step limit keeps the capacity out of that
-// range. If a pause follows the first call, the scale-down window has to pass the call that ends it
-// too. No later pause delays it, so it lets go however seldom the calls come.
+// longer reaches back before `since`, only a bound, a step limit or the floor keeps the capacity
+// out of that range. If a pause follows the first call, the scale-down window has to pass the call
+// that ends it too. No later pause delays it, so it lets go however seldom the calls come.
 pub fn lets_go(
   start: State,
   first: Call,
@@ -120,6 +123,7 @@ pub fn lets_go(
     spec settings = call.policy.settings
     spec from = call.clamped()
     spec has_fallen = decision.capacity <= max(high, settings.min)
+      or decision.capacity <= floor_of(decision)
       or not permits(settings.down_step, from, from - decision.capacity + 1)
     spec has_risen = decision.capacity >= min(low, settings.max)
       or not permits(settings.up_step, from, decision.capacity + 1 - from)
@@ -150,7 +154,8 @@ spec fn Call.is_covered(self, first: Call) -> Bool {
 }
 
 // Nothing is ordered twice. Whatever was ordered after the first call, no later call adds to it for
-// a load that it will cover. The calls here share a policy, and the clock doesn't go back.
+// a load that it will cover, except to reach the floor. The calls here share a policy, and the
+// clock doesn't go back.
 pub fn never_reorders(start: State, first: Call, later: [Call]) -> ProofOnly<Bool> {
   proved require not start.has_seen(first.now)
   proved require every call in later { identical(call.policy, first.policy) }
@@ -167,7 +172,8 @@ pub fn never_reorders(start: State, first: Call, later: [Call]) -> ProofOnly<Boo
 
     if call.now < latest { break }
     decision = call.make(state)
-    spec is_kept = is_kept and (decision.capacity <= call.clamped() or not call.is_covered(first))
+    spec allowed = max(call.clamped(), floor_of(decision))
+    spec is_kept = is_kept and (decision.capacity <= allowed or not call.is_covered(first))
     state = decision.state
     latest = call.now
   }
@@ -206,7 +212,8 @@ spec fn Call.needs(self, capacity: Int, units: Int, first: Call, second: Call) -
 
 // An unexpected change may have come at any moment between the first call and the next. Whichever
 // size an average from that time was of, no call cuts below what its load needs, or orders a unit
-// that its load doesn't need. The later calls share a policy, and the clock doesn't go back.
+// above the floor that its load doesn't need. The later calls share a policy, and the clock doesn't
+// go back.
 pub fn suits_either_size(start: State, first: Call, later: [Call], units: Int) -> ProofOnly<Bool> {
   proved require later.size > 0 and first.now < later[0].now
   proved require units == first.current or units == later[0].current
@@ -235,7 +242,8 @@ pub fn suits_either_size(start: State, first: Call, later: [Call], units: Int) -
     decision = call.make(state)
     capacity = decision.capacity
     spec is_enough = capacity >= call.clamped() or call.carries(capacity, units, first, second)
-    spec is_needed = capacity <= call.clamped() or call.needs(capacity, units, first, second)
+    spec is_needed = capacity <= max(call.clamped(), floor_of(decision))
+      or call.needs(capacity, units, first, second)
 
     // The resize is remembered for as long as a measurement from its time is usable, and so bounds
     // both a fall and a rise.

@@ -6,6 +6,13 @@ pub const max_offset = 170h
 
 // For a start. Of a time that comes twice, it's the first.
 pub fn first_moment(zone: Zone, wall: LocalTime) -> Moment {
+  claim wall.is_near(result)
+  claim every at: Moment {
+    if 0 < wall.date.year < 9999 and zone.shows(at, wall) {
+      zone.shows(result, wall) and result <= at
+    }
+  }
+
   match zone.to_moment(wall) {
     :unique(moment) | :ambiguous(moment, _) => moment
     :skipped(earliest, latest) => jump_between(zone, earliest, latest)
@@ -14,6 +21,13 @@ pub fn first_moment(zone: Zone, wall: LocalTime) -> Moment {
 
 // For an end. Of a time that comes twice, it's the second.
 pub fn last_moment(zone: Zone, wall: LocalTime) -> Moment {
+  claim wall.is_near(result)
+  claim every at: Moment {
+    if 0 < wall.date.year < 9999 and zone.shows(at, wall) {
+      zone.shows(result, wall) and result >= at
+    }
+  }
+
   match zone.to_moment(wall) {
     :unique(moment) | :ambiguous(_, moment) => moment
     :skipped(earliest, latest) => jump_between(zone, earliest, latest)

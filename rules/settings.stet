@@ -1,5 +1,6 @@
 // What a user configures, and which settings are refused.
 import ./schedule { Entry }
+import ./schedule_terms { is_valid_schedule }
 import ./steps { StepLimit }
 
 // A measured value or a target, in whatever unit the metric has. It's a Decimal so that a load
@@ -115,8 +116,15 @@ pub fn Settings.problem<K: Owned + Equal>(self) -> SettingsError? {
 }
 
 fn schedule_problem(schedule: [Entry]) -> SettingsError? {
+  claim (result is none) == is_valid_schedule(schedule)
+
   var names = Set<Text>()
   for at, entry in schedule {
+    invariant is_valid_schedule(schedule[..at])
+    invariant every name: Text {
+      names.has(name) == any i in 0..at { schedule[i].name == name }
+    }
+
     if names.has(entry.name) { return :duplicate_entry(at) }
     names.add(entry.name)
     if entry.lead < 0s { return :negative_lead(at) }
