@@ -123,6 +123,9 @@ pub spec fn State.was_resized(self, after: Moment, seen: Moment, from: Int, to: 
   any resize in @fleet.resizes { resize.is_between(after, seen, from, to) }
 }
 
+// Whether two states have recorded the same history of the fleet.
+pub spec fn State.has_fleet_of(self, other: State) -> Bool { identical(@fleet, other.fleet) }
+
 // Nothing is known of the time before the first call, or of a pause in the calls. So that a restart
 // can't cut the scale-down window short, the first is taken to have needed all of the current
 // capacity, and the second as much as the last call did.

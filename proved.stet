@@ -1,6 +1,6 @@
 // Laws about several calls. This file is only here for its proofs, and users can't import it.
 // Each function makes some calls in turn, from any state, and returns true if they kept its law.
-import ./autoscale { Decision, Measurement, Policy, State }
+import ./autoscale { Decision, Measurement, Policy, Settings, State }
 import ./rules/terms {
   is_newest, is_usable, is_within, load_on, permits, real_size, still_matters, target_units,
 }
@@ -260,4 +260,60 @@ pub fn suits_either_size(start: State, first: Call, later: [Call], units: Int) -
   }
 
   proof_only(is_kept or not is_unexpected)
+}
+
+// While an entry is in force, only the maximum or the step limit keeps a call below its capacity.
+pub fn meets_schedule(start: State, call: Call) -> ProofOnly<Bool> {
+  claim result
+
+  capacity = call.make(start).capacity
+  spec settings = call.policy.settings
+  proof_only(
+    every entry in settings.schedule {
+      if call.policy.is_in_force(entry, call.now) and capacity < entry.capacity {
+        capacity == settings.max
+          or not permits(settings.up_step, call.clamped(), capacity + 1 - call.clamped())
+      }
+    }
+  )
+}
+
+// A schedule never lowers an answer, and raises one no higher than an entry that's in force.
+pub fn only_raises(start: State, call: Call, bare: Policy<Text>) -> ProofOnly<Bool> {
+  proved require identical(bare.settings, Settings { ..call.policy.settings, schedule: [] })
+
+  claim result
+
+  scheduled = call.make(start)
+  unscheduled = bare.decide(start, call.measurements, call.current, call.now)
+
+  prove bare.settings.lookback() == call.policy.settings.lookback()
+  prove scheduled.state.has_fleet_of(unscheduled.state)
+  prove scheduled.demand?.capacity == unscheduled.demand?.capacity
+  prove scheduled.missing == unscheduled.missing
+  prove scheduled.capacity >= unscheduled.capacity
+  prove unscheduled.scheduled is none
+  prove scheduled.capacity <= max(unscheduled.capacity, floor_of(scheduled))
+
+  spec is_raised = any entry in call.policy.settings.schedule {
+    call.policy.is_in_force(entry, call.now)
+      and unscheduled.capacity < scheduled.capacity <= entry.capacity
+  }
+
+  proof_only(scheduled.capacity == unscheduled.capacity or is_raised)
+}
+
+// A program can sleep until `next_scheduled`, since whatever is in force before then already was.
+pub fn can_wait(start: State, call: Call, later: Moment) -> ProofOnly<Bool> {
+  claim result
+
+  next = call.make(start).next_scheduled
+  spec is_asleep = call.now <= later and if next is some(at) { later < at }
+  proof_only(
+    every entry in call.policy.settings.schedule {
+      if is_asleep and call.policy.is_in_force(entry, later) {
+        call.policy.is_in_force(entry, call.now)
+      }
+    }
+  )
 }
