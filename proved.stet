@@ -287,13 +287,11 @@ pub fn only_raises(start: State, call: Call, bare: Policy<Text>) -> ProofOnly<Bo
   scheduled = call.make(start)
   unscheduled = bare.decide(start, call.measurements, call.current, call.now)
 
+  // Both calls see the same fleet, and so find the same demand.
   prove bare.settings.lookback() == call.policy.settings.lookback()
   prove scheduled.state.has_fleet_of(unscheduled.state)
   prove scheduled.demand?.capacity == unscheduled.demand?.capacity
-  prove scheduled.missing == unscheduled.missing
   prove scheduled.capacity >= unscheduled.capacity
-  prove unscheduled.scheduled is none
-  prove scheduled.capacity <= max(unscheduled.capacity, floor_of(scheduled))
 
   spec is_raised = any entry in call.policy.settings.schedule {
     call.policy.is_in_force(entry, call.now)

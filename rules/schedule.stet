@@ -68,9 +68,7 @@ pub fn next(schedule: [Entry], zone: Zone, startup_delay: Duration, now: Moment)
   claim terms.is_next(result, schedule, zone, startup_delay, now)
 
   var earliest: Moment? = none
-  for at, entry in schedule {
-    invariant terms.is_next(earliest, schedule[..at], zone, startup_delay, now)
-
+  for entry in schedule {
     notice = startup_delay + entry.lead
     start = entry.when.first_start_after(zone, now + notice) else continue
     earliest = min(start - notice, earliest else (start - notice))

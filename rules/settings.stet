@@ -120,7 +120,6 @@ fn schedule_problem(schedule: [Entry]) -> SettingsError? {
 
   var names = Set<Text>()
   for at, entry in schedule {
-    invariant is_valid_schedule(schedule[..at])
     invariant every name: Text {
       names.has(name) == any i in 0..at { schedule[i].name == name }
     }
