@@ -5,8 +5,8 @@ pub module
 must not panic
 
 import json { Json }
-import tzdata
 import zone { Zone }
+import ./rules/clocks { zone_named }
 import ./rules/fleet { Fleet }
 import ./rules/limits
 import ./rules/schedule
@@ -46,7 +46,7 @@ pub Policy<K: Owned + Equal> is Equal {
 }
 
 pub fn Policy.new(take settings: Settings<K>) -> Policy<K> fails SettingsError {
-  spec named = tzdata.load(old settings.time_zone)
+  spec named = zone_named(old settings.time_zone)
 
   claim succeeds
     == (is_valid(old settings) and is_valid_schedule(old settings.schedule) and named is not none)
@@ -54,7 +54,7 @@ pub fn Policy.new(take settings: Settings<K>) -> Policy<K> fails SettingsError {
   claim if succeeds { named is some(zone) and identical(result.zone, zone) }
 
   if settings.problem() is some(problem) { fail problem }
-  zone = tzdata.load(settings.time_zone) else fail :unknown_time_zone
+  zone = zone_named(settings.time_zone) else fail :unknown_time_zone
   Policy { settings, zone }
 }
 

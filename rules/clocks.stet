@@ -1,8 +1,14 @@
 // Which moment a local time means, where the clocks skip it or show it twice.
+import tzdata
 import zone { LocalTime, Zone }
 
 // No zone's clocks are further than this from UTC, by the range of `zone.OffsetSeconds`.
 pub const max_offset = 170h
+
+// The default is built directly, since loading a zone takes far longer than a decision.
+pub fn zone_named(name: Str) -> Zone? {
+  if name == "UTC" { Zone.new_utc() } else { tzdata.load(name) }
+}
 
 // For a start. Of a time that comes twice, it's the first.
 pub fn first_moment(zone: Zone, wall: LocalTime) -> Moment {

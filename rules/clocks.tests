@@ -1,5 +1,3 @@
-import tzdata
-
 test "in every zone, a time that's skipped means the jump, and one that's repeated has two moments" {
   set_time_limit(120s)
   for name in tzdata.names() {
