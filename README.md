@@ -44,6 +44,7 @@ demo/main.stet takes a simulated fleet through a burst of traffic and a monitori
    within the tolerance. The hungriest sets the demand.
 4. **Capacity can't fall** if a required metric has no usable measurement, or if no metric has one.
 5. **The bounds, the windows and the step limits** hold the change back. `reason` says which decided.
+6. **The schedule raises the answer to its floor,** as far as `max` and `up_step` allow.
 
 A new state, or a call that's held for missing data, counts as a demand for the current capacity. So
 a whole `down_window` passes before a fall, after a restart that loses the state or after the last
@@ -53,6 +54,58 @@ A *pause* is a gap between two calls that's longer than the later one's `down_wi
 after it takes what the last call counted as its demand to have been made again now, so that holds
 back a fall for a whole window too. A program that calls less often than its window scales down one
 call late.
+
+## A schedule
+To have capacity ready for a load that you know is coming, list it in `schedule`. This shop opens
+from Monday to Friday, except on Christmas Eve.
+
+```stet
+import ops/autoscale { Entry, Metric, Policy, Settings, State, Weekly }
+import time { Date, TimeOfDay }
+
+type Signal = requests
+
+fn main() {
+  opening_hours = Weekly {
+    days: [:monday, :tuesday, :wednesday, :thursday, :friday],
+    from: TimeOfDay { hour: 9, minute: 0, second: 0, ms: 0 },
+    until: TimeOfDay { hour: 17, minute: 0, second: 0, ms: 0 },
+    except_on: Set.of([Date { year: 2027, month: 12, day: 24 }]),
+  }
+
+  policy = Policy.new(Settings<Signal> {
+    min: 1,
+    max: 100,
+    metrics: [Metric { key: :requests, target: :per_unit(100) }],
+    startup_delay: 3m,
+    up_step: :units(30),
+    time_zone: "America/New_York",
+    schedule: [Entry { name: "day", capacity: 80, when: :weekly(opening_hours), lead: 2m }],
+  })
+
+  decision = policy.decide(State.new(), [], current: 5, now: Clock.now())
+  if decision.next_scheduled is some(at) { Console.print("call again by {at}") }
+}
+```
+
+An entry is *in force* from `startup_delay` plus its `lead` before each start, up to but not
+including the end. The *floor* is the highest capacity of any entry in force. The tolerance, the
+scale-up window and missing data don't hold back a rise to it, and its units count as starting like
+any others.
+
+**`lead` gives a step limit time to climb.** At 30 units a call, it takes three calls to go from 5
+to
+80. With a call every minute, the 2 minutes above order 35 at 08:55, 65 at 08:56 and 80 at 08:57, so
+they've all started by 09:00. `next_scheduled` only gives the first of those times, so keep calling
+at your usual pace too.
+
+The floor isn't a demand, and neither window remembers it, so capacity can fall as soon as an entry
+ends. Missing data still holds that fall, and a new state or a held call still counts as a demand
+for all of the current capacity.
+
+A local time that the clocks skip means the moment of the jump. One that comes twice means the first
+for a start, and the second for an end. The zones' rules are built in from Stet's `tzdata`, so if
+your country changes its clocks' rules, rebuild with a newer copy.
 
 ## Capacity that's starting
 `current` is everything that you've ordered, **including what's still starting.** When it has changed
@@ -65,6 +118,14 @@ at any moment since the last call. An average that's dated between the two calls
 `max_clock_skew` after the later one, only asks for what would be right for both the old size and
 the new. Units that the change adds count as starting until `startup_delay` after the call that first
 saw them.
+
+That rule has two limits:
+- **An average is of the old size or the new,** and never a third. If 10 servers are raised to the
+  recommended 15 and report 45%, and then 3 are lost before the next call, a target of 60% asks for
+  9 where 12 are needed.
+- **A loss takes the starting units first.** If 10 are ready and 5 are starting, and 3 of the ready
+  ones are lost, an average over the other 7 is read as being over at least 10, and can order too
+  many.
 
 An average is multiplied by the fleet's size when it was measured, even if that was outside the
 bounds. Ten servers at 90%, with a target of 60%, ask for 15, and still ask for 15 while the other
@@ -84,7 +145,10 @@ needs none of these assumptions, and can be measured when there's no capacity at
 
 ## Settings
 `Policy.new` fails with a `SettingsError` if the bounds cross, there's no metric, a key is repeated,
-a target isn't above 0, a duration is negative, or a number is outside the range given here.
+a target isn't above 0, a duration is negative, or a number is outside the range given here. It also
+fails if the time zone is unknown, an entry's name is repeated, a once entry doesn't end after it
+starts, or a weekly one has no weekday. An error about a metric or an entry gives its position in
+the list, counted from 0.
 
 | Setting | Default | Meaning |
 |-|-|-|
@@ -96,6 +160,8 @@ a target isn't above 0, a duration is negative, or a number is outside the range
 | `down_window` | `5m` | Capacity falls no lower than the highest demand within this long. |
 | `up_step`, `down_step` | `:unlimited` | The largest change in one call. `:units(0)` turns a direction off. `:percent(p, at_least: n)` allows p% of the current capacity, rounded down, or n units if that's more. n must be 1 or more. |
 | `max_clock_skew` | `5s` | How far in the future a measurement may be dated. |
+| `schedule` | `[]` | The entries that say what capacity to have ready, and when. |
+| `time_zone` | `"UTC"` | The IANA name of the zone that weekly entries are in. |
 
 | Metric | Default | Meaning |
 |-|-|-|
@@ -104,6 +170,13 @@ a target isn't above 0, a duration is negative, or a number is outside the range
 | `is_required` | `true` | Whether capacity has to wait for this metric before it falls. |
 | `max_age` | `2m` | A measurement that's older than this is stale. |
 
+| Entry | Default | Meaning |
+|-|-|-|
+| `name` | | A Text that no other entry has. |
+| `capacity` | | The least to run, in whole units from 0 up. It may be outside the bounds. |
+| `when` | | `:once(Period { from, until })` between two Moments, or `:weekly(Weekly { days, from, until })` between two local times of day. A weekly `until` that isn't later than `from` is on the next day. `except_on` is an optional Set of local dates on which it doesn't start. |
+| `lead` | `0s` | How much earlier than `startup_delay` before each start it comes into force. |
+
 Values and targets are `Amount`s, which are exact decimals with six places, up to about 9 trillion.
 Convert with `Amount(n)`, or `Amount.from_float(x, :half_even)`, which returns none for a NaN.
 
@@ -111,16 +184,19 @@ Convert with `Amount(n)`, or `Amount.from_float(x, :half_even)`, which returns n
 | Field | Meaning |
 |-|-|
 | `capacity` | How much should be running in all. |
-| `reason` | `:on_target`, `:scale_up` or `:scale_down` if the demand was met. Otherwise `:missing_data`, `:minimum`, `:maximum`, `:up_window`, `:down_window`, `:up_step` or `:down_step`. It prints as a phrase. |
+| `reason` | `:on_target`, `:scale_up` or `:scale_down` if the demand was met. Otherwise `:missing_data`, `:minimum`, `:maximum`, `:up_window`, `:down_window`, `:up_step` or `:down_step`. If the schedule raised the answer, it's `:scheduled` when the floor was reached, and otherwise `:maximum` or `:up_step`, with `:maximum` in a tie. It prints as a phrase. |
 | `demand` | The hungriest `metric` and the `capacity` that it asked for, or none if nothing was measured. |
 | `missing` | The required metrics that had no usable measurement. |
 | `starting` | How much of `current`, as you passed it, is still starting. |
+| `scheduled` | The `name` and `capacity` of the entry that sets the floor, even if the load needs more. In a tie it's the first listed, and with no entry in force it's none. |
+| `next_scheduled` | The earliest moment after this call at which an entry comes into force, or none. Each start of a weekly entry counts. |
 | `state` | Pass it to the next call. To keep it across restarts, use `json.encode` and `json.decode<State>`. It only reaches back as far as the windows, `max_age` and `startup_delay` need, so it doesn't grow with time. |
 
 ## What's proved
 These hold for any settings that are accepted, and any state, measurements and time. "Current" means
-the clamped capacity. The claims are on `Policy.decide`, in the terms of rules/terms.stet, and those
-about several calls are in proved.stet. They're checked with Int, Text and a variant as the key.
+the clamped capacity. The claims are on `Policy.decide`, in the terms of rules/terms.stet and
+rules/schedule_terms.stet, and those about several calls are in proved.stet. They're checked with
+Int, Text and a variant as the key.
 
 What's proved about an average takes three things on trust: that the fleet changes at most once
 between two calls, and just after the first if it follows the recommendation; that units start within
@@ -132,17 +208,29 @@ either way.
 - The recommendation is within the bounds, and no change exceeds its step limit.
 - While a required metric has no usable measurement, or no metric has one, it's never below the
   current capacity. `missing` lists exactly the required metrics that have none.
-- Settings are refused exactly in the cases above, and `decide` never panics.
+- Settings are refused exactly in the cases above, and `decide` never panics. Which zone a name
+  stands for, if any, is only tested.
 
 **The demand**
 - There's a demand exactly when some metric has a usable measurement. It's the most that any metric
   asks for, with the tolerance and rounding above, and it names a metric that asks for that much.
   For an average, that's worked out from the fleet's sizes as the state has recorded them.
-- No change goes past the demand. The capacity reaches it unless a bound, a step limit or a demand
-  that's remembered within the window stops it, or on the way down, missing data, a new state or the
-  last demand before a pause.
+- No change goes past the demand, except to rise as far as the floor. The capacity reaches the
+  demand unless a bound, a step limit or a demand that's remembered within the window stops it, or
+  on the way down, the floor, missing data, a new state or the last demand before a pause.
 - A fall never leaves a metric's newest measurement over its target. For an average, that holds even
   if all that was recorded as ordered was carrying load when it was measured.
+
+**The schedule**
+- While an entry is in force, only the maximum or the scale-up step limit keeps the recommendation
+  below its capacity.
+- A call never recommends less than it would without the schedule, and if it recommends more, that's
+  no more than the capacity of an entry in force.
+- `scheduled` is exactly the highest entry in force, and the first listed in a tie.
+- `next_scheduled` is exactly the next moment at which an entry comes into force, so whatever is in
+  force before then already was at the call.
+- In the years 1 to 9998, if the zone's clocks show a local time, a start is the first moment that
+  they do, and an end is the last. That a time which they skip means the jump is only tested.
 
 **Windows,** even if the policy changes or the clock is set back
 - No fall goes below an earlier call's demand, until a call finds that it has left the scale-down
@@ -150,39 +238,42 @@ either way.
   capacity.
 - Unless the window is 0, no fall goes below the previous call's demand, however long ago that was.
   After a pause, that demand holds for a whole window from the call that ends it.
-- No rise goes above an earlier call's demand, until a call finds that it has left the scale-up
-  window. The demand of a call that was held for missing data doesn't count.
+- No rise goes above both the floor and an earlier call's demand, until a call finds that the demand
+  has left the scale-up window. The demand of a call that was held for missing data doesn't count.
 - Both let go. If every call after a given one has had its data, and a demand in some range, then
-  once the window has passed that call, only a bound or a step limit keeps the capacity out of the
-  range. If a pause follows that call, the scale-down window has to pass the next call too. No later
-  pause delays it, so it lets go however seldom you call.
+  once the window has passed that call, only a bound, a step limit or the floor keeps the capacity
+  out of the range. If a pause follows that call, the scale-down window has to pass the next call
+  too. No later pause delays it, so it lets go however seldom you call.
 
 **Capacity that's starting**
 - The state records each call's `current`, without clamping it to the bounds, for the time since the
   call before. It keeps that for as long as a usable measurement could depend on it under that policy.
-- A rise only orders units that some metric needs even if nothing that may still be starting was
-  carrying load. So no call adds to an order for a load that was measured while it was starting, and
-  that it will cover. That second part is for calls that share a policy and a state, with a clock
-  that doesn't go back, where the call that made the order wasn't at the same moment as the one
-  before it.
+- Above the floor, a rise only orders units that some metric needs even if nothing that may still be
+  starting was carrying load. So except to reach the floor, no call adds to an order for a load that
+  was measured while it was starting, and that it will cover. That second part is for calls that
+  share a policy and a state, with a clock that doesn't go back, where the call that made the order
+  wasn't at the same moment as the one before it.
 
 **Unexpected changes**
 - The state records each one, with both sizes and the time between the two calls, and keeps it for
   as long as a usable measurement could depend on it. It puts no other change in doubt.
 - Whichever of the two sizes an average from that time was of, no call that goes by it cuts below
-  what its load needs, or orders a unit for it that its load doesn't need. The part about orders also
-  covers an average from while the added units count as starting. That's for two calls that are at
-  different moments, with one policy from the second on, and a clock that doesn't go back.
+  what its load needs, or orders a unit above the floor that its load doesn't need. The part about
+  orders also covers an average from while the added units count as starting. That's for two calls
+  that are at different moments, with one policy from the second on, and a clock that doesn't go
+  back.
 
 ## What's only tested
 - Against a slow model, also with calls at one moment, a clock that's set back and a policy that
   changes: the reason, which of two equally hungry metrics is named, `starting`, and which of the
   fleet's sizes an average could be of when several share a moment or the clock was set back.
-- With a simulated fleet that follows the recommendations, where units start early and measurements
-  come late or are dated ahead: that a steady load settles, and that no change overshoots, even when
-  the bounds move past the fleet, or it's resized from outside.
-- By examples: the defaults, which error a refusal gives, the printed phrases, that a steady load
-  adds nothing to the state, and saving the state.
+- Against a slow model of the calendar: weekly entries on the days when clocks change. Against every
+  zone's changes from 1970 to 2039: that a skipped time means the jump.
+- With a simulated fleet that follows the recommendations and has no schedule, where units start
+  early and measurements come late or are dated ahead: that a steady load settles, and that no
+  change overshoots, even when the bounds move past the fleet, or it's resized from outside.
+- By examples: the defaults, which day each weekday stands for, which error a refusal gives, the
+  printed phrases, that a steady load adds nothing to the state, and saving the state.
 
 A saved state is checked at run time. `json.decode<State>` refuses one that has a capacity out of
 range, or whose fleet sizes aren't in order of time.

@@ -1,4 +1,4 @@
-test "in every zone, a time that's skipped means the jump, and one that's repeated has two moments" {
+test "in every zone, a skipped time means the jump, and a repeated one has two moments" {
   set_time_limit(120s)
   for name in tzdata.names() {
     place = tzdata.load(name) else panic("it's listed")
