@@ -93,11 +93,10 @@ including the end. The *floor* is the highest capacity of any entry in force. Th
 scale-up window and missing data don't hold back a rise to it, and its units count as starting like
 any others.
 
-**`lead` gives a step limit time to climb.** At 30 units a call, it takes three calls to go from 5
-to
-80. With a call every minute, the 2 minutes above order 35 at 08:55, 65 at 08:56 and 80 at 08:57, so
-they've all started by 09:00. `next_scheduled` only gives the first of those times, so keep calling
-at your usual pace too.
+**`lead` gives a step limit time to climb.** At 30 units a call, going from 5 units to 80 takes
+three calls. With a call every minute, the shop's lead of 2 minutes gives 35 at 08:55, 65 at 08:56
+and 80 at 08:57, so they've all started by 09:00. `next_scheduled` only gives the first of those
+times, so keep calling at your usual pace too.
 
 The floor isn't a demand, and neither window remembers it, so capacity can fall as soon as an entry
 ends. Missing data still holds that fall, and a new state or a held call still counts as a demand
