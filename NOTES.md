@@ -1,28 +1,29 @@
 # Notes
 
 ## Open questions
-- **Should missing data let a scheduled capacity outlast its entry?** We say yes. A call that's held
-  for missing data counts as a demand for the current capacity, as it would without a schedule, even
-  if the floor put the fleet there. So with a 5-minute scale-down window and no data at 16:59, the 80
-  units of a day that ends at 17:00 stay through 17:04. The alternative is to leave the floor's units
-  out of that demand, which could cut a fleet whose load was unknown a minute before.
+- **Should a blind call cut a fleet that's above the fallback?** We say no. The ticket says that a
+  blind call recommends the fallback, but SPEC.md says that capacity never falls while data is missing
+  (rule 2). So 60 units with a fallback of 40 stay at 60, with the reason `:missing_data`. That's so
+  even if every metric is optional. The alternative would cut a busy fleet just as its monitoring fails.
 
 ## Rules that must always hold
 "Current" means the current capacity, after it has been clamped to the bounds. The "floor" is the
-highest capacity of any entry of the schedule that's in force.
+highest capacity of any entry of the schedule that's in force. A call is "blind" if a required metric
+has no usable measurement, or no metric has one.
 
 1. I'm never told to run less than my minimum or more than my maximum.
-2. While a required measurement is missing or stale, I'm never told to run less than the current
-   capacity, but I can still be told to run more.
+2. A blind call never tells me to run less than the current capacity, whatever my fallback, but it can
+   still tell me to run more.
 3. No recommendation is further from the current capacity than its step limit.
 4. I'm never scaled down below the highest demand within the scale-down window.
 5. The hungriest metric sets the demand, and I get it unless a bound, a window, a step limit or
-   missing data holds it back, or the floor is higher.
-6. Above the floor, I never order capacity again for load that what's still starting will cover.
+   missing data holds it back, or the floor or a blind call's fallback is higher.
+6. Above the floor and a blind call's fallback, I never order capacity again for load that what's
+   still starting will cover.
 7. Whenever between two calls an unexpected change came, an average from that time never cuts me
-   below what its load needs, and never orders a unit above the floor that its load doesn't need.
-   This has two limits: the average is taken to be of the old size or the new, and a loss is taken
-   to be of the starting units first.
+   below what its load needs, and never orders a unit above the floor and a blind call's fallback
+   that its load doesn't need. This has two limits: the average is taken to be of the old size or the
+   new, and a loss is taken to be of the starting units first.
 8. While I have a scale-down window, I'm never scaled down below the previous call's demand, however
    long ago that was.
 9. If my load stays low and I have all my data, the window lets go in the end, however seldom I call.
@@ -31,9 +32,17 @@ highest capacity of any entry of the schedule that's in force.
 11. A schedule never lowers an answer or raises one above the floor, so with no entry in force a call
     answers as it would without one.
 12. No entry comes into force after a call and before its `next_scheduled`.
+13. A blind call never leaves me below my fallback, unless my scale-up step limit prevents reaching it.
+14. With no fallback, or in a call that isn't blind, I get the answer that I would if there were no
+    such setting.
+15. The fallback isn't a demand. It changes neither `demand`, `missing` and `scheduled` nor what the
+    call adds to the windows.
 
 ## Other rules
 - If the clamp makes the whole change, the reason is that bound, even while data is missing.
+- The fallback wins a tie for the reason. Unless the clamp made the whole change, a blind call that
+  ends at the fallback gives `:fallback`, and one that ends below it gives `:up_step`, even if the
+  floor or the maximum gives the same number, or the step limit is 0.
 - If two metrics are equally hungry, the decision names the one that's listed first.
 - A demand that's exactly one window old is still within it. A window of 0 holds nothing back.
 - A window holds a change back, and never starts one.
