@@ -51,6 +51,8 @@ pub data Settings<K: Owned> {
   schedule: List<Entry> = [],
   // The IANA name of the zone that the weekly entries are in, such as "America/New_York".
   time_zone: Text = "UTC",
+  // The least to run while a required metric has no usable measurement, or no metric has one.
+  fallback: Size? = none,
 }
 
 // A case that holds a number gives a position in `Settings.metrics` or `Settings.schedule`, counted
@@ -71,6 +73,7 @@ pub type SettingsError =
   | negative_lead(Size)
   | end_not_after_start(Size)
   | no_weekday(Size)
+  | fallback_out_of_range
 
 pub SettingsError is Shown {
   fn text(self) -> Text {
@@ -90,6 +93,7 @@ pub SettingsError is Shown {
       :negative_lead(at) => "the lead of schedule[{at}] can't be negative"
       :end_not_after_start(at) => "schedule[{at}] must end after it starts"
       :no_weekday(at) => "schedule[{at}] must have at least one weekday"
+      :fallback_out_of_range => "fallback must be from min to max"
     }
   }
 }
@@ -102,6 +106,7 @@ pub fn Settings.problem<K: Owned + Equal>(self) -> SettingsError? {
   if @up_window < 0s or @down_window < 0s { return :negative_window }
   if @max_clock_skew < 0s { return :negative_clock_skew }
   if @up_step.can_stall() or @down_step.can_stall() { return :step_can_stall }
+  if @fallback is some(size) and not (@min <= size <= @max) { return :fallback_out_of_range }
 
   // At 100%, even an idle fleet would be on target, and so would never shrink.
   if not (0 <= @tolerance_percent < 100) { return :tolerance_out_of_range }

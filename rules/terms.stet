@@ -8,6 +8,7 @@ import ./tracking { Demand, Measurement }
 pub spec fn is_valid<K: Owned + Equal>(settings: Settings<K>) -> Bool {
   metrics = settings.metrics
   settings.min <= settings.max
+    and (if settings.fallback is some(fallback) { settings.min <= fallback <= settings.max })
     and 0 <= settings.tolerance_percent < 100
     and settings.startup_delay >= 0s
     and settings.max_clock_skew >= 0s

@@ -15,6 +15,11 @@ test "the bounds may meet, but not cross" {
   expect refusal(Settings { ..plain(), min: 5, max: 4 }) == :min_above_max
 }
 
+test "a fallback has to be within the bounds" {
+  expect refusal(Settings { ..plain(), min: 1, fallback: each(1, 100) }) is none
+  expect refusal(Settings { ..plain(), min: 1, fallback: each(0, 101) }) == :fallback_out_of_range
+}
+
 test "there has to be a metric" {
   expect refusal(Settings { ..plain(), metrics: [] }) == :no_metrics
 }
@@ -112,6 +117,7 @@ test "each refusal says what to change" {
     (:negative_lead(2), "the lead of schedule[2] can't be negative"),
     (:end_not_after_start(3), "schedule[3] must end after it starts"),
     (:no_weekday(4), "schedule[4] must have at least one weekday"),
+    (:fallback_out_of_range, "fallback must be from min to max"),
   )
 
   expect "{problem}" == message
