@@ -2,7 +2,8 @@
 import ./settings { Settings }
 
 // What decided the recommended capacity. If several limits give the same number, it's the one
-// that's listed first here, except that a floor which is reached is always `scheduled`.
+// that's listed first here, except that a floor which is reached is `scheduled`, and a blind call
+// gives `fallback` at the fallback and `up_step` below it.
 pub table Reason | description: Str {
   on_target      | "the capacity matches the demand"
   scale_up       | "the demand is higher"
@@ -15,6 +16,7 @@ pub table Reason | description: Str {
   up_step        | "held down by the scale-up step limit"
   down_step      | "held up by the scale-down step limit"
   scheduled      | "held up by the schedule"
+  fallback       | "at the fallback because data is missing or stale"
 }
 
 pub Reason is Shown {
@@ -64,11 +66,20 @@ pub fn restrain<K: Owned>(settings: Settings<K>, situation: Situation) -> Propos
   proposal.at_most(highest, :up_step)
   proposal.at_least(settings.down_step.lowest_from(current), :down_step)
 
-  // The schedule comes last, since only the maximum and the step limit can hold it back.
+  // The schedule comes after those, since only the maximum and the step limit can hold it back.
   var scheduled = Proposal { capacity: situation.floor, reason: :scheduled }
   scheduled.at_most(settings.max, :maximum)
   scheduled.at_most(highest, :up_step)
   proposal.at_least(scheduled.capacity, scheduled.reason)
+
+  // The fallback is within the bounds, so only the step limit can hold it back. It never lowers an
+  // answer, but it does win a tie.
+  if situation.is_data_missing and settings.fallback is some(capacity) {
+    var fallback = Proposal { capacity, reason: :fallback }
+    fallback.at_most(highest, :up_step)
+    if fallback.capacity >= proposal.capacity { proposal = fallback }
+  }
+
   proposal
 }
 

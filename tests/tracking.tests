@@ -97,5 +97,6 @@ test "each reason prints as a phrase" {
     "up_step: held down by the scale-up step limit",
     "down_step: held up by the scale-down step limit",
     "scheduled: held up by the schedule",
+    "fallback: at the fallback because data is missing or stale",
   ]
 }
