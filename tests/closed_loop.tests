@@ -107,6 +107,14 @@ fn Site.run(edit self, turn: Turn, load: Load) -> Load {
   @ask(turn)
 }
 
+// The same, but the monitor can't be reached. A later turn's lag may still bring its measurement.
+fn Site.run_blind(edit self, turn: Turn, load: Load) {
+  @resize(turn, @caller.capacity, @now)
+  @now += turn.wait
+  @measure(turn, load, @now)
+  _ = @caller.ask(@now * 1s, [])
+}
+
 fn Site.run_resized(edit self, turn: Turn, load: Load, outside: Outside) -> Load {
   resized_at = @now + min(outside.resized_after, turn.wait)
   measured_at = @now + min(outside.measured_after, turn.wait)
@@ -179,5 +187,25 @@ test "nor does one if somebody else resizes the fleet, at any moment between two
 
     before = site.starts.size
     expect min(before, needed(reported)) <= site.caller.capacity <= max(before, needed(reported))
+  }
+}
+
+test "nor does one after an outage, while the fallback's units start" (
+  setup: Setup,
+  fallback: Servers,
+  turns: List<(Turn, Load, Bool)>,
+) {
+  var site = Site.new(setup)
+  site.caller.policy = Policy.new(Settings { ..setup.settings(), fallback })
+  for (turn, load, is_reachable) in turns {
+    before = site.caller.capacity
+    if is_reachable {
+      enough = needed(site.run(turn, load))
+      expect min(before, enough) <= site.caller.capacity <= max(before, enough)
+    } else {
+      site.run_blind(turn, load)
+      reach = before + (setup.up_step else most_servers)
+      expect site.caller.capacity == Int(fallback).clamp(before, reach)
+    }
   }
 }

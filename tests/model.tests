@@ -9,6 +9,7 @@ import ./helpers { Caller, Signal, measured, noon }
 type Few = Int where 0 <= it <= 4
 type Positive = Int where 1 <= it <= 4
 type Capacity = Int where -1 <= it <= 26
+type Spare = Int where 0 <= it <= 20
 type Load = Int where 0 <= it <= 12
 
 data Rule { target: Positive, is_average: Bool, is_required: Bool, max_age: Few }
@@ -35,7 +36,11 @@ data Setup {
   down_step: Limit,
   skew: Int where 0 <= it <= 2,
   bookings: List<Booking>,
+  // How far the fallback is above the minimum. It wraps round at the maximum.
+  spare: Spare?,
 }
+
+fn Setup.fallback(self) -> Size? { @spare.map(spare => Size(@min + spare % (@room + 1))) }
 
 data Reading { key: Signal, value: Int where -1 <= it <= 30, age: Int where -3 <= it <= 5 }
 
@@ -96,6 +101,7 @@ fn Setup.settings(self) -> Settings<Signal> {
     down_step: @down_step.step(),
     max_clock_skew: @skew * 1s,
     schedule: @schedule(),
+    fallback: @fallback(),
   }
 }
 
@@ -287,6 +293,12 @@ fn Model.decide(edit self, readings: [Reading], capacity: Int, now: Int) -> Outc
     reason = if next == floor { :scheduled } else if next == top { :maximum } else { :up_step }
   }
 
+  // Unless that gets more than the fallback, a blind call goes on up towards it.
+  if is_blind and setup.fallback() is some(fallback) and next <= fallback {
+    while next < fallback and setup.up_step.allows(next + 1 - current, current) { next += 1 }
+    reason = if next == fallback { :fallback } else { :up_step }
+  }
+
   if next == current and capacity < current { reason = :minimum }
   if next == current and capacity > current { reason = :maximum }
 
@@ -361,13 +373,18 @@ fn Pair.compare(edit self, call: Call) {
   }
 }
 
-// Each run is also made without its schedule, since a floor can hide what the other rules do.
-fn Setup.keeping_schedule(self, is_kept: Bool) -> Setup {
-  if is_kept { self } else { Setup { ..self, bookings: [] } }
+// Each run is also made without its schedule, its fallback or both, since either can hide what the
+// other rules do.
+fn Setup.keeping(self, has_schedule: Bool, has_fallback: Bool) -> Setup {
+  Setup {
+    ..self,
+    bookings: if has_schedule { @bookings } else { [] },
+    spare: if has_fallback { @spare } else { none },
+  }
 }
 
 test "every decision agrees with the model" (setup: Setup, calls: List<Call>) {
-  var pair = Pair.new(setup.keeping_schedule(each(false, true)))
+  var pair = Pair.new(setup.keeping(each(false, true), each(false, true)))
   for call in calls {
     pair.now += call.wait
     pair.compare(call)
@@ -383,7 +400,8 @@ test "it still does if time stops or goes back, or the policy changes" (
   later: List<(Gap, Call)>,
 ) {
   has_schedule = each(false, true)
-  var pair = Pair.new(setup.keeping_schedule(has_schedule))
+  has_fallback = each(false, true)
+  var pair = Pair.new(setup.keeping(has_schedule, has_fallback))
   pair.compare(first)
   for (gap, call) in later {
     match gap {
@@ -396,7 +414,7 @@ test "it still does if time stops or goes back, or the policy changes" (
       }
       :new_policy(changed) => {
         pair.model.forget(pair.now)
-        pair.model.setup = changed.keeping_schedule(has_schedule)
+        pair.model.setup = changed.keeping(has_schedule, has_fallback)
         pair.caller.policy = Policy.new(pair.model.setup.settings())
         pair.now += call.wait - 1
       }
