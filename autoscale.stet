@@ -14,7 +14,7 @@ import ./rules/schedule_terms { is_floor, is_in_force, is_next, is_valid_schedul
 import ./rules/settings as config
 import ./rules/steps
 import ./rules/terms {
-  carries, carries_average, is_hungriest, is_measured, is_unmeasured, is_valid, is_within,
+  carries, carries_average, is_blind_call, is_hungriest, is_measured, is_valid, is_within,
   lacks_required_data, needs_all, permits, real_size, still_matters, within_bounds,
 }
 import ./rules/tracking
@@ -230,8 +230,7 @@ pub fn Policy.decide<K: Owned + Equal + Copy>(
   now: Moment,
 ) -> Decision<K> {
   spec from = within_bounds(@settings, current)
-  spec is_blind = lacks_required_data(@settings, measurements, now)
-    or is_unmeasured(@settings.metrics, measurements, now, @settings.max_clock_skew)
+  spec is_blind = is_blind_call(@settings, measurements, now)
 
   claim @settings.min <= result.capacity <= @settings.max
   claim if lacks_required_data(@settings, measurements, now) { result.capacity >= from }
@@ -246,6 +245,20 @@ pub fn Policy.decide<K: Owned + Equal + Copy>(
   // Only the maximum or the step limit keeps the capacity below the floor.
   claim result.capacity >= min(floor, @settings.max)
     or not permits(@settings.up_step, from, result.capacity + 1 - from)
+
+  // Only the step limit keeps a blind call below the fallback.
+  spec fallback = if is_blind { @settings.fallback else 0 } else { 0 }
+  claim result.capacity >= fallback
+    or not permits(@settings.up_step, from, result.capacity + 1 - from)
+
+  // The reason says whether it got there, unless the clamp made the whole change.
+  spec is_only_clamped = result.capacity == from and from != current
+  claim (result.reason is :fallback)
+    == (is_blind and @settings.fallback == result.capacity and not is_only_clamped)
+  claim if result.capacity < fallback and not is_only_clamped { result.reason is :up_step }
+
+  // The most that may be recommended without a load that needs it.
+  spec allowed = max(from, max(floor, fallback))
 
   // The demand is exactly what the hungriest metric asks for.
   claim is_hungriest(
@@ -269,8 +282,9 @@ pub fn Policy.decide<K: Owned + Equal + Copy>(
     }
   }
 
-  // Above the floor, scaling up never orders a unit for load that what's still starting will cover.
-  claim if result.capacity > max(from, floor) {
+  // Above the floor and a blind call's fallback, scaling up never orders a unit for load that
+  // what's still starting will cover.
+  claim if result.capacity > allowed {
     any metric in @settings.metrics {
       needs_all(result.capacity, metric, measurements, @settings, result.state.fleet, now)
     }
@@ -308,10 +322,11 @@ pub fn Policy.decide<K: Owned + Equal + Copy>(
         and (old state).fleet.changes_by(resize, now, real_size(current)))
   }
 
-  // Nothing is ordered beyond both the demand and the floor. Only a bound, a step limit or a demand
-  // within the window keeps the capacity from reaching the demand, or on the way down, the floor,
-  // missing data, a new state or the last demand before a pause.
-  claim result.capacity <= max(max(from, floor), result.demand?.capacity else from)
+  // Nothing is ordered beyond the highest of the demand, the floor and a blind call's fallback.
+  // Only a bound, a step limit or a demand within the window keeps the capacity from reaching the
+  // demand, or on the way down, the floor, missing data, a new state or the last demand before a
+  // pause.
+  claim result.capacity <= max(allowed, result.demand?.capacity else from)
   claim if result.demand is some(demand) {
     result.capacity >= min(demand.capacity, @settings.max)
       or not permits(@settings.up_step, from, result.capacity + 1 - from)
@@ -357,7 +372,8 @@ pub fn Policy.decide<K: Owned + Equal + Copy>(
     }
   }
 
-  // Likewise a demand limits any rise above the floor, unless its call was held for missing data.
+  // Likewise a demand limits any rise above the floor and a blind call's fallback, unless its call
+  // was held for missing data.
   claim if result.demand is some(demand) and (not is_blind or demand.capacity > from) {
     result.state.remembers_dip(now, demand.capacity)
   }
@@ -365,7 +381,7 @@ pub fn Policy.decide<K: Owned + Equal + Copy>(
   claim every since: Moment {
     every demand: Int {
       if (old state).remembers_dip(since, demand) and is_within(@settings.up_window, since, now) {
-        result.capacity <= max(max(from, floor), demand)
+        result.capacity <= max(allowed, demand)
           and result.state.remembers_dip(min(since, now), demand)
       }
     }

@@ -2,7 +2,8 @@
 // Each function makes some calls in turn, from any state, and returns true if they kept its law.
 import ./autoscale { Decision, Measurement, Policy, Settings, State }
 import ./rules/terms {
-  is_newest, is_usable, is_within, load_on, permits, real_size, still_matters, target_units,
+  is_blind_call, is_newest, is_usable, is_within, load_on, permits, real_size, still_matters,
+  target_units,
 }
 
 // Each call has its own policy, and may come at any time, even before the one that it follows.
@@ -20,6 +21,15 @@ fn Call.make(self, take state: State) -> Decision<Text> {
 fn Call.clamped(self) -> Int { @current.clamp(@policy.settings.min, @policy.settings.max) }
 
 fn floor_of(decision: Decision<Text>) -> Int { decision.scheduled?.capacity else 0 }
+
+spec fn Call.is_blind(self) -> Bool { is_blind_call(@policy.settings, @measurements, @now) }
+
+// The most that a call may recommend without a load that needs it: its current capacity, the floor,
+// or if it's blind, the fallback.
+spec fn Call.allowed(self, decision: Decision<Text>) -> Int {
+  fallback = if @is_blind() { @policy.settings.fallback else 0 } else { 0 }
+  max(@clamped(), max(floor_of(decision), fallback))
+}
 
 // Whether something that happened at `since` is out of a window. One of 0 is turned off.
 fn has_left(window: Duration, since: Moment, now: Moment) -> Bool {
@@ -55,28 +65,31 @@ pub fn keeps_demand(start: State, first: Call, later: [Call]) -> Bool {
   true
 }
 
-// Nor does any scale up above both it and the floor, until it has left the scale-up window. A call
-// that was held for missing data doesn't count, since its real demand is unknown.
-pub fn waits_to_rise(start: State, first: Call, later: [Call]) -> Bool {
+// Nor does any scale up above it, except to the floor or a blind call's fallback, until it has left
+// the scale-up window. A call that was held for missing data doesn't count, since its real demand
+// is unknown.
+pub fn waits_to_rise(start: State, first: Call, later: [Call]) -> ProofOnly<Bool> {
   claim result
 
   opening = first.make(start)
-  demand = opening.demand else return true
-  if not opening.missing.is_empty() and demand.capacity <= first.clamped() { return true }
+  demand = opening.demand else return proof_only(true)
+  if not opening.missing.is_empty() and demand.capacity <= first.clamped() {
+    return proof_only(true)
+  }
 
   var state = opening.state, since = first.now
+  spec var is_kept = true
   for call in later {
-    invariant state.remembers_dip(since, demand.capacity)
+    invariant is_kept and state.remembers_dip(since, demand.capacity)
 
     if has_left(call.policy.settings.up_window, since, call.now) { break }
     decision = call.make(state)
-    allowed = max(call.clamped(), floor_of(decision))
-    if decision.capacity > allowed and decision.capacity > demand.capacity { return false }
+    spec is_kept = is_kept and decision.capacity <= max(call.allowed(decision), demand.capacity)
     state = decision.state
     since = min(since, call.now)
   }
 
-  true
+  proof_only(is_kept)
 }
 
 // Both windows let go. Say that the first call comes before `since`, and that each later one has
@@ -154,8 +167,8 @@ spec fn Call.is_covered(self, first: Call) -> Bool {
 }
 
 // Nothing is ordered twice. Whatever was ordered after the first call, no later call adds to it for
-// a load that it will cover, except to reach the floor. The calls here share a policy, and the
-// clock doesn't go back.
+// a load that it will cover, except to reach the floor or a blind call's fallback. The calls here
+// share a policy, and the clock doesn't go back.
 pub fn never_reorders(start: State, first: Call, later: [Call]) -> ProofOnly<Bool> {
   proved require not start.has_seen(first.now)
   proved require every call in later { identical(call.policy, first.policy) }
@@ -172,7 +185,7 @@ pub fn never_reorders(start: State, first: Call, later: [Call]) -> ProofOnly<Boo
 
     if call.now < latest { break }
     decision = call.make(state)
-    spec allowed = max(call.clamped(), floor_of(decision))
+    spec allowed = call.allowed(decision)
     spec is_kept = is_kept and (decision.capacity <= allowed or not call.is_covered(first))
     state = decision.state
     latest = call.now
@@ -212,8 +225,8 @@ spec fn Call.needs(self, capacity: Int, units: Int, first: Call, second: Call) -
 
 // An unexpected change may have come at any moment between the first call and the next. Whichever
 // size an average from that time was of, no call cuts below what its load needs, or orders a unit
-// above the floor that its load doesn't need. The later calls share a policy, and the clock doesn't
-// go back.
+// above the floor and a blind call's fallback that its load doesn't need. The later calls share a
+// policy, and the clock doesn't go back.
 pub fn suits_either_size(start: State, first: Call, later: [Call], units: Int) -> ProofOnly<Bool> {
   proved require later.size > 0 and first.now < later[0].now
   proved require units == first.current or units == later[0].current
@@ -242,8 +255,8 @@ pub fn suits_either_size(start: State, first: Call, later: [Call], units: Int) -
     decision = call.make(state)
     capacity = decision.capacity
     spec is_enough = capacity >= call.clamped() or call.carries(capacity, units, first, second)
-    spec is_needed = capacity <= max(call.clamped(), floor_of(decision))
-      or call.needs(capacity, units, first, second)
+    spec is_needed =
+      capacity <= call.allowed(decision) or call.needs(capacity, units, first, second)
 
     // The resize is remembered for as long as a measurement from its time is usable, and so bounds
     // both a fall and a rise.

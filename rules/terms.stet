@@ -235,6 +235,15 @@ pub spec fn lacks_required_data<K: Owned + Equal>(
   }
 }
 
+pub spec fn is_blind_call<K: Owned + Equal>(
+  settings: Settings<K>,
+  measurements: [Measurement<K>],
+  now: Moment,
+) -> Bool {
+  lacks_required_data(settings, measurements, now)
+    or is_unmeasured(settings.metrics, measurements, now, settings.max_clock_skew)
+}
+
 pub spec fn permits(limit: StepLimit, from: Int, change: Int) -> Bool {
   match limit {
     :unlimited => true
