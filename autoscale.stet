@@ -62,6 +62,9 @@ pub spec fn Policy.is_in_force(self, entry: Entry, now: Moment) -> Bool {
   is_in_force(entry, @zone, @settings.startup_delay, now)
 }
 
+// This holds of any two policies that `Policy.new` made with the same `time_zone`.
+pub spec fn Policy.has_zone_of(self, other: Policy<K>) -> Bool { identical(@zone, other.zone) }
+
 // What one call leaves for the next. Keep one for each fleet.
 pub type State {
   peaks: Window,
@@ -125,6 +128,11 @@ pub spec fn State.was_resized(self, after: Moment, seen: Moment, from: Int, to: 
 
 // Whether two states have recorded the same history of the fleet.
 pub spec fn State.has_fleet_of(self, other: State) -> Bool { identical(@fleet, other.fleet) }
+
+// Whether their windows remember the same demands.
+pub spec fn State.has_windows_of(self, other: State) -> Bool {
+  identical(@peaks, other.peaks) and identical(@troughs, other.troughs)
+}
 
 // Nothing is known of the time before the first call, or of a pause in the calls. So that a restart
 // can't cut the scale-down window short, the first is taken to have needed all of the current

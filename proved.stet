@@ -328,3 +328,53 @@ pub fn can_wait(start: State, call: Call, later: Moment) -> ProofOnly<Bool> {
     }
   )
 }
+
+// A blind call never leaves the fleet below the fallback, unless the step limit prevents reaching
+// it, and never cuts a fleet that's above it.
+pub fn meets_fallback(start: State, call: Call) -> ProofOnly<Bool> {
+  claim result
+
+  capacity = call.make(start).capacity
+  spec settings = call.policy.settings
+  proof_only(
+    if call.is_blind() and settings.fallback is some(fallback) {
+      capacity >= call.clamped()
+        and (capacity >= fallback
+          or not permits(settings.up_step, call.clamped(), capacity + 1 - call.clamped()))
+    }
+  )
+}
+
+// A fallback only changes the capacity of a blind call that wouldn't get more without it. It never
+// lowers that, or raises it above the fallback. Even then, it isn't a demand.
+pub fn only_when_blind(start: State, call: Call, bare: Policy<Text>) -> ProofOnly<Bool> {
+  proved require identical(bare.settings, Settings { ..call.policy.settings, fallback: none })
+  proved require bare.has_zone_of(call.policy)
+
+  claim result
+
+  backed = call.make(start)
+  plain = bare.decide(start, call.measurements, call.current, call.now)
+
+  // Both calls see the same fleet, and so find the same demand.
+  prove bare.settings.lookback() == call.policy.settings.lookback()
+  prove backed.state.has_fleet_of(plain.state)
+  prove backed.demand?.capacity == plain.demand?.capacity
+
+  prove backed.missing == plain.missing
+  prove backed.scheduled == plain.scheduled
+  prove backed.state.has_windows_of(plain.state)
+
+  spec has_fallen_back = call.is_blind()
+    and call.policy.settings.fallback is some(fallback)
+    and plain.capacity <= backed.capacity <= fallback
+  spec is_no_demand = backed.demand?.capacity == plain.demand?.capacity
+    and backed.missing == plain.missing
+    and backed.scheduled == plain.scheduled
+    and backed.state.has_windows_of(plain.state)
+
+  prove backed.capacity >= plain.capacity
+  prove backed.capacity == plain.capacity or has_fallen_back
+
+  proof_only((backed.capacity == plain.capacity or has_fallen_back) and is_no_demand)
+}
