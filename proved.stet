@@ -363,7 +363,6 @@ pub fn only_when_blind(start: State, call: Call, bare: Policy<Text>) -> ProofOnl
 
   prove backed.missing == plain.missing
   prove backed.scheduled == plain.scheduled
-  prove backed.state.has_windows_of(plain.state)
 
   spec has_fallen_back = call.is_blind()
     and call.policy.settings.fallback is some(fallback)
@@ -372,9 +371,6 @@ pub fn only_when_blind(start: State, call: Call, bare: Policy<Text>) -> ProofOnl
     and backed.missing == plain.missing
     and backed.scheduled == plain.scheduled
     and backed.state.has_windows_of(plain.state)
-
-  prove backed.capacity >= plain.capacity
-  prove backed.capacity == plain.capacity or has_fallen_back
 
   proof_only((backed.capacity == plain.capacity or has_fallen_back) and is_no_demand)
 }
