@@ -42,9 +42,11 @@ demo/main.stet takes a simulated fleet through a burst of traffic and a monitori
    Measurements aren't remembered, so pass the latest that you have on every call.
 3. **Each metric asks for the capacity that meets its target,** rounded up, or for no change if it's
    within the tolerance. The hungriest sets the demand.
-4. **Capacity can't fall** if a required metric has no usable measurement, or if no metric has one.
+4. **Capacity can't fall** if the call is *blind*, which means that a required metric has no usable
+   measurement, or that no metric has one.
 5. **The bounds, the windows and the step limits** hold the change back. `reason` says which decided.
 6. **The schedule raises the answer to its floor,** as far as `max` and `up_step` allow.
+7. **A blind call raises it to the `fallback`,** if you gave one, as far as `up_step` allows.
 
 A new state, or a call that's held for missing data, counts as a demand for the current capacity. So
 a whole `down_window` passes before a fall, after a restart that loses the state or after the last
@@ -54,6 +56,22 @@ A *pause* is a gap between two calls that's longer than the later one's `down_wi
 after it takes what the last call counted as its demand to have been made again now, so that holds
 back a fall for a whole window too. A program that calls less often than its window scales down one
 call late.
+
+## A fallback
+If monitoring fails at night, you're held at the night's capacity however high the morning's load
+climbs. To avoid that, give the settings a size that gets you through an ordinary day, such as
+`fallback: 40`. A blind call then recommends it, with the reason `:fallback`, whatever the scale-up
+window. If `up_step` stops it short, the reason is `:up_step`. Its units count as starting like any
+others.
+
+**It never lowers an answer.** If the remaining metrics or the schedule get more, their answer and
+reason stand. A fleet that's already above the fallback is held where it is, with `:missing_data`.
+
+The fallback isn't a demand, and neither window remembers it. So one blind call orders it, and the
+next call can cut it again if the data is back. To ride out a short gap, keep passing your latest
+measurements, with a `max_age` that covers it. A held call does count as a demand for all of the
+current capacity, even if the fallback put the fleet there, so after a longer outage the units stay
+for a whole `down_window`.
 
 ## A schedule
 To have capacity ready for a load that you know is coming, list it in `schedule`. This shop opens
@@ -140,7 +158,8 @@ needs none of these assumptions, and can be measured when there's no capacity at
   counts as new when its date comes round again, which can take 10 servers at 90% to 15, and then 23.
 - **With `min: 0` and only averages, an idle fleet can fall to 0 and stay there,** since nothing is
   left to report a load. To avoid that, set `min` to 1 or more, or add a `:per_unit` metric that's
-  measured outside the fleet, such as the length of its queue.
+  measured outside the fleet, such as the length of its queue. A fallback is no cure: the silence
+  makes the call blind, so an idle fleet would go back and forth between 0 and the fallback.
 
 ## Settings
 `Policy.new` fails with a `SettingsError` if the bounds cross, there's no metric, a key is repeated,
@@ -161,6 +180,7 @@ the list, counted from 0.
 | `max_clock_skew` | `5s` | How far in the future a measurement may be dated. |
 | `schedule` | `[]` | The entries that say what capacity to have ready, and when. |
 | `time_zone` | `"UTC"` | The IANA name of the zone that weekly entries are in. |
+| `fallback` | `none` | The least to run in a blind call. From `min` to `max`. |
 
 | Metric | Default | Meaning |
 |-|-|-|
@@ -183,7 +203,7 @@ Convert with `Amount(n)`, or `Amount.from_float(x, :half_even)`, which returns n
 | Field | Meaning |
 |-|-|
 | `capacity` | How much should be running in all. |
-| `reason` | `:on_target`, `:scale_up` or `:scale_down` if the demand was met. Otherwise `:missing_data`, `:minimum`, `:maximum`, `:up_window`, `:down_window`, `:up_step` or `:down_step`. If the schedule raised the answer, it's `:scheduled` when the floor was reached, and otherwise `:maximum` or `:up_step`, with `:maximum` in a tie. It prints as a phrase. |
+| `reason` | `:on_target`, `:scale_up` or `:scale_down` if the demand was met. Otherwise `:missing_data`, `:minimum`, `:maximum`, `:up_window`, `:down_window`, `:up_step` or `:down_step`. If the schedule raised the answer, it's `:scheduled` when the floor was reached, and otherwise `:maximum` or `:up_step`, with `:maximum` in a tie. In a blind call, an answer that's at the fallback has `:fallback` instead, and one below it has `:up_step`. A clamp that makes the whole change always gives its bound. It prints as a phrase. |
 | `demand` | The hungriest `metric` and the `capacity` that it asked for, or none if nothing was measured. |
 | `missing` | The required metrics that had no usable measurement. |
 | `starting` | How much of `current`, as you passed it, is still starting. |
@@ -214,9 +234,10 @@ either way.
 - There's a demand exactly when some metric has a usable measurement. It's the most that any metric
   asks for, with the tolerance and rounding above, and it names a metric that asks for that much.
   For an average, that's worked out from the fleet's sizes as the state has recorded them.
-- No change goes past the demand, except to rise as far as the floor. The capacity reaches the
-  demand unless a bound, a step limit or a demand that's remembered within the window stops it, or
-  on the way down, the floor, missing data, a new state or the last demand before a pause.
+- No change goes past the demand, except to rise as far as the floor or a blind call's fallback. The
+  capacity reaches the demand unless a bound, a step limit or a demand that's remembered within the
+  window stops it, or on the way down, the floor, missing data, a new state or the last demand before
+  a pause.
 - A fall never leaves a metric's newest measurement over its target. For an average, that holds even
   if all that was recorded as ordered was carrying load when it was measured.
 
@@ -231,14 +252,25 @@ either way.
 - In the years 1 to 9998, if the zone's clocks show a local time, a start is the first moment that
   they do, and an end is the last. That a time which they skip means the jump is only tested.
 
+**The fallback**
+- Only the scale-up step limit keeps a blind call's recommendation below the fallback.
+- A call that isn't blind recommends the same capacity as it would with no fallback. A blind call
+  never recommends less, and if it recommends more, that's no more than the fallback.
+- Unless the clamp made the whole change, the reason is `:fallback` exactly when a blind call
+  recommends the fallback, and it's `:up_step` whenever one recommends less. That any other answer
+  keeps the reason that it would have with no fallback is only tested.
+- The demand's capacity, `missing`, `scheduled` and what a call leaves in the windows are the same as
+  they would be with no fallback.
+
 **Windows,** even if the policy changes or the clock is set back
 - No fall goes below an earlier call's demand, until a call finds that it has left the scale-down
   window. A new state or a call that's held for missing data counts as a demand for the current
   capacity.
 - Unless the window is 0, no fall goes below the previous call's demand, however long ago that was.
   After a pause, that demand holds for a whole window from the call that ends it.
-- No rise goes above both the floor and an earlier call's demand, until a call finds that the demand
-  has left the scale-up window. The demand of a call that was held for missing data doesn't count.
+- Except to reach the floor or a blind call's fallback, no rise goes above an earlier call's demand,
+  until a call finds that the demand has left the scale-up window. The demand of a call that was held
+  for missing data doesn't count.
 - Both let go. If every call after a given one has had its data, and a demand in some range, then
   once the window has passed that call, only a bound, a step limit or the floor keeps the capacity
   out of the range. If a pause follows that call, the scale-down window has to pass the next call
@@ -247,30 +279,32 @@ either way.
 **Capacity that's starting**
 - The state records each call's `current`, without clamping it to the bounds, for the time since the
   call before. It keeps that for as long as a usable measurement could depend on it under that policy.
-- Above the floor, a rise only orders units that some metric needs even if nothing that may still be
-  starting was carrying load. So except to reach the floor, no call adds to an order for a load that
-  was measured while it was starting, and that it will cover. That second part is for calls that
-  share a policy and a state, with a clock that doesn't go back, where the call that made the order
-  wasn't at the same moment as the one before it.
+- Above the floor and a blind call's fallback, a rise only orders units that some metric needs even
+  if nothing that may still be starting was carrying load. So except to reach one of those, no call
+  adds to an order for a load that was measured while it was starting, and that it will cover. That
+  second part is for calls that share a policy and a state, with a clock that doesn't go back, where
+  the call that made the order wasn't at the same moment as the one before it.
 
 **Unexpected changes**
 - The state records each one, with both sizes and the time between the two calls, and keeps it for
   as long as a usable measurement could depend on it. It puts no other change in doubt.
 - Whichever of the two sizes an average from that time was of, no call that goes by it cuts below
-  what its load needs, or orders a unit above the floor that its load doesn't need. The part about
-  orders also covers an average from while the added units count as starting. That's for two calls
-  that are at different moments, with one policy from the second on, and a clock that doesn't go
-  back.
+  what its load needs, or orders a unit above the floor and a blind call's fallback that its load
+  doesn't need. The part about orders also covers an average from while the added units count as
+  starting. That's for two calls that are at different moments, with one policy from the second on,
+  and a clock that doesn't go back.
 
 ## What's only tested
 - Against a slow model, also with calls at one moment, a clock that's set back and a policy that
-  changes: the reason, which of two equally hungry metrics is named, `starting`, and which of the
-  fleet's sizes an average could be of when several share a moment or the clock was set back.
+  changes: the reason (apart from the fallback's), which of two equally hungry metrics is named,
+  `starting`, and which of the fleet's sizes an average could be of when several share a moment or
+  the clock was set back.
 - Against a slow model of the calendar: weekly entries on the days when clocks change. Against every
   zone's changes from 1970 to 2039: that a skipped time means the jump.
 - With a simulated fleet that follows the recommendations and has no schedule, where units start
   early and measurements come late or are dated ahead: that a steady load settles, and that no
-  change overshoots, even when the bounds move past the fleet, or it's resized from outside.
+  change overshoots, even when the bounds move past the fleet, it's resized from outside, or a
+  fallback's units are still starting.
 - By examples: the defaults, which day each weekday stands for, which error a refusal gives, the
   printed phrases, that a steady load adds nothing to the state, and saving the state.
 
