@@ -48,9 +48,10 @@ demo/main.stet takes a simulated fleet through a burst of traffic and a monitori
 6. **The schedule raises the answer to its floor,** as far as `max` and `up_step` allow.
 7. **A blind call raises it to the `fallback`,** if you gave one, as far as `up_step` allows.
 
-A new state, or a call that's held for missing data, counts as a demand for the current capacity. So
-a whole `down_window` passes before a fall, after a restart that loses the state or after the last
-call that was held.
+A blind call is *held for missing data,* unless the remaining metrics ask for more than the current
+capacity. If they do, both windows remember that demand like any other, though the real one may be
+higher. A new state, or a held call, counts as a demand for the current capacity. So nothing falls
+below that for a whole `down_window` after a restart that loses the state, or after a held call.
 
 A *pause* is a gap between two calls that's longer than the later one's `down_window`. The first call
 after it takes what the last call counted as its demand to have been made again now, so that holds
@@ -212,19 +213,29 @@ Convert with `Amount(n)`, or `Amount.from_float(x, :half_even)`, which returns n
 | `state` | Pass it to the next call. To keep it across restarts, use `json.encode` and `json.decode<State>`. It only reaches back as far as the windows, `max_age` and `startup_delay` need, so it doesn't grow with time. |
 
 ## What's proved
-These hold for any settings that are accepted, and any state, measurements and time. "Current" means
-the clamped capacity. The claims are on `Policy.decide`, in the terms of rules/terms.stet and
-rules/schedule_terms.stet, and those about several calls are in proved.stet. They're checked with
-Int, Text and a variant as the key.
+These hold for any settings that are accepted, and any state, measurements and time. Every rise and
+fall is measured from the current capacity *after it's clamped.* So lowering `max` cuts a fleet at
+once, whatever the windows, the step limit or missing data.
 
-What's proved about an average takes three things on trust: that the fleet changes at most once
-between two calls, and just after the first if it follows the recommendation; that units start within
-`startup_delay`, and those still starting are the first to go; and that a measurement's date is
-right, or ahead by no more than `max_clock_skew`. If one of them fails, the load can be misread
-either way.
+The claims are on `Policy.decide`, in the terms of rules/terms.stet and rules/schedule_terms.stet,
+and are checked with Int, Text and a variant as the key. Those that take several calls are in
+proved.stet, with Text as the key.
+
+What's proved about an average takes these on trust. If one fails, the load can be misread either way.
+- The average is of one moment. A five-minute mean that spans a resize isn't.
+- Its date is right, or ahead by no more than `max_clock_skew`.
+- The fleet changes at most once between two calls. If that's to the recommended size, it's just
+  after the first call.
+- Units start within `startup_delay`, and those still starting are the first to go.
+- Before a state's first call, the fleet had the same size, and nothing was starting. So a restart
+  that loses the state can order the same units again.
+
+Where a rule compares a call with and without a schedule or a fallback, both start from the same
+state and current capacity. Later calls see the added units, so their demands can differ. An average
+usually asks to keep those units while they start, and the scale-down window remembers that.
 
 **Limits**
-- The recommendation is within the bounds, and no change exceeds its step limit.
+- The recommendation is within the bounds, and no call's change exceeds its step limit.
 - While a required metric has no usable measurement, or no metric has one, it's never below the
   current capacity. `missing` lists exactly the required metrics that have none.
 - Settings are refused exactly in the cases above, and `decide` never panics. Which zone a name
@@ -233,13 +244,14 @@ either way.
 **The demand**
 - There's a demand exactly when some metric has a usable measurement. It's the most that any metric
   asks for, with the tolerance and rounding above, and it names a metric that asks for that much.
-  For an average, that's worked out from the fleet's sizes as the state has recorded them.
-- No change goes past the demand, except to rise as far as the floor or a blind call's fallback. The
-  capacity reaches the demand unless a bound, a step limit or a demand that's remembered within the
-  window stops it, or on the way down, the floor, missing data, a new state or the last demand before
-  a pause.
-- A fall never leaves a metric's newest measurement over its target. For an average, that holds even
-  if all that was recorded as ordered was carrying load when it was measured.
+  An average is read against the sizes that the state says the fleet could have had. That it doesn't
+  allow for too many, which would hold a change back, is only tested.
+- No change goes past the demand, except to rise as far as the floor or a blind call's fallback.
+- Only a bound, a step limit or a demand within the window stops a rise short of the demand. A fall
+  can also be stopped by the floor, missing data, a new state or the last demand before a pause.
+- A fall never leaves a metric's newest usable measurement over its target. For an average, that holds
+  even if every unit that had been ordered was carrying load. An optional metric with no usable
+  measurement doesn't stop a fall.
 
 **The schedule**
 - While an entry is in force, only the maximum or the scale-up step limit keeps the recommendation
@@ -271,34 +283,34 @@ either way.
 - Except to reach the floor or a blind call's fallback, no rise goes above an earlier call's demand,
   until a call finds that the demand has left the scale-up window. The demand of a call that was held
   for missing data doesn't count.
-- Both let go. If every call after a given one has had its data, and a demand in some range, then
-  once the window has passed that call, only a bound, a step limit or the floor keeps the capacity
-  out of the range. If a pause follows that call, the scale-down window has to pass the next call
-  too. No later pause delays it, so it lets go however seldom you call.
+- Both let go, however seldom you call. Say that after some call, no call is blind, and the demand
+  stays in a range. Once that call has left the window, only a bound, a step limit or the floor keeps
+  the capacity out of the range. If a pause comes right after that call, the scale-down window counts
+  from the end of the pause.
 
 **Capacity that's starting**
 - The state records each call's `current`, without clamping it to the bounds, for the time since the
   call before. It keeps that for as long as a usable measurement could depend on it under that policy.
 - Above the floor and a blind call's fallback, a rise only orders units that some metric needs even
-  if nothing that may still be starting was carrying load. So except to reach one of those, no call
-  adds to an order for a load that was measured while it was starting, and that it will cover. That
-  second part is for calls that share a policy and a state, with a clock that doesn't go back, where
-  the call that made the order wasn't at the same moment as the one before it.
+  if nothing that may still be starting was carrying load.
+- So nothing is ordered twice. If every usable measurement is from while an order was starting, and
+  the order covers that load, a call adds nothing, except to reach the floor or the fallback. That's
+  proved for one policy and a clock that doesn't go back, where the call that made the order came
+  later than the one before it.
 
 **Unexpected changes**
 - The state records each one, with both sizes and the time between the two calls, and keeps it for
-  as long as a usable measurement could depend on it. It puts no other change in doubt.
-- Whichever of the two sizes an average from that time was of, no call that goes by it cuts below
-  what its load needs, or orders a unit above the floor and a blind call's fallback that its load
-  doesn't need. The part about orders also covers an average from while the added units count as
-  starting. That's for two calls that are at different moments, with one policy from the second on,
-  and a clock that doesn't go back.
+  as long as a usable measurement could depend on it. It records no other change as unexpected.
+- An average from that time could be of either size. Whichever it was, no call cuts below what its
+  load needs. Above the floor and the fallback, it never orders a unit that its load doesn't need,
+  and nor does an average from while the added units count as starting. That's proved if the two
+  calls are at different moments, the policy stays the same from the second on, and the clock doesn't
+  go back.
 
 ## What's only tested
 - Against a slow model, also with calls at one moment, a clock that's set back and a policy that
   changes: the reason (apart from the fallback's), which of two equally hungry metrics is named,
-  `starting`, and which of the fleet's sizes an average could be of when several share a moment or
-  the clock was set back.
+  `starting`, and exactly which of the fleet's sizes an average could be of.
 - Against a slow model of the calendar: weekly entries on the days when clocks change. Against every
   zone's changes from 1970 to 2039: that a skipped time means the jump.
 - With a simulated fleet that follows the recommendations and has no schedule, where units start
