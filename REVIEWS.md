@@ -62,3 +62,55 @@ All of it was through a separate program that imports the package.
   cut short.
 - Speed: 1,000 metrics with 100,000 measurements took 0.7 s, and 10,000 weekly entries 0.1 s. With
   day-long windows and a demand that falls every second, a call averaged 0.5 ms.
+
+## 2027-01-06, again, at f715318
+No new bug. This review looked where the one above didn't.
+
+**The bug above is still there,** with the same five errors. There's a way round it: copy
+autoscale.stet and rules/ into the program's src/autoscale/, and write `import ./autoscale/autoscale`.
+README.md's first example is then released, with the claims and `must not panic` proved, and prints
+"run 15". So the same source passes as a program's own, and fails only as an added package.
+
+### For the owner to decide
+These go on from the nine above, with the same settings. I ran each, and the worst are first.
+
+10. **After a loss, one old average delays the replacement for a whole scale-up window.** There are 80
+    servers at 60%, an `up_window` of 10 minutes, and a call every minute. 30 are lost, and the next
+    call has an average from just before that. It could be of either size, so it asks for no change,
+    and the window remembers that as a demand for 50. The fleet stays at 50, at 96%, for 11 minutes,
+    though the load needed 80 all along. With *no* measurement in that call, it gets 80 a minute later.
+11. **One wrong `current` can empty the fleet.** 80 servers are at 60%, and the caller's inventory
+    wrongly says 0 for one call. The answer is 1, `:minimum`, despite the scale-down window, and a
+    caller that sets the fleet to that cuts 79. A blind call with a `current` of -1 gives 1 too, though
+    -1 in a measurement is taken to mean "unknown".
+12. **Servers that are replaced between two calls are ordered again.** There are 10 at 55%, and a
+    3-minute delay. The cloud replaces 4, so `current` stays 10, and the other 6 report 92%. That orders
+    16, for a load that needs 10. A caller has no way to say how many are starting.
+13. **A clock that's set back by less than the time between calls isn't noticed.** 20 servers at 30%
+    are cut to 10 at 10:00:00, and then the clock goes back 30 seconds. Their 60%, taken after that and
+    dated 09:59:50, gives 20 at 10:00:30. The caller followed README.md's advice. NOTES.md's rule on
+    such averages only holds if a call's time is earlier than the last one's, which it doesn't say.
+14. **A clock that jumps forward counts as time that has passed.** 10 servers at 90% are raised to 15,
+    with a 3-minute delay. After a jump of 5 minutes, the next call orders 23. A jump of an hour lets
+    50 fall to 5 two real minutes after a demand for 50. README.md only warns of setting it back.
+15. **A raise by hand is undone at the next call.** 10 units are on target, and an operator raises them
+    to 50 for a load that's coming. The next call gives 10, while all 40 are still starting, since the
+    scale-down window remembers only demands. A once entry is the way to do that.
+16. **A newer "unknown" doesn't stop a fall.** Given a required total of 500 from a minute ago, and a
+    -1 from now, the call isn't blind, and cuts 50 to 5.
+17. **Readings of single servers aren't averaged.** Given 95%, 95% and 6% under one key, a millisecond
+    apart, only the last counts, and 10 servers are cut to 1 if there's no scale-down window.
+18. **A rounded average can order one unit too many.** A load of 600 on 9 servers reads 66.666667%, and
+    gives 11 where 10 are enough.
+
+### What I tried
+- 320,000 calls by a separate program, on fleets with a known true load and an average as the metric.
+  The clock was set back past the last call some 38,000 times, the bounds, target and other limits
+  changed during a run, fleets were resized from outside, and the state went through JSON at every
+  call. No rise ordered more than the measured load needed, no fall went below that or below a demand
+  within the window in real time, and `starting` was never too low.
+- Keys that are a Bool, a float, an optional, a tuple, a record, a variant with a value, a List and a Map.
+- Saving a state at both ends of a Moment's range, around the years 0 and 10000, and with calls a
+  microsecond apart, and carrying on from a state in the first saved format.
+- Eight tasks sharing one policy, which left the same states as running them in turn.
+- The package's 168 tests as JavaScript and as Wasm, which pass, and the demo.
