@@ -37,6 +37,7 @@ has no usable measurement, or no metric has one.
     such setting.
 15. The fallback isn't a demand. It changes neither `demand`, `missing` and `scheduled` nor what the
     call adds to the windows.
+16. A program that uses the package can be released by following README.md.
 
 ## Other rules
 - If the clamp makes the whole change, the reason is that bound, even while data is missing.

@@ -3,7 +3,9 @@ How much capacity should be running now? Give this package timestamped measureme
 capacity and the time. It returns a recommendation, its reason and the state for the next call. It
 reads no clock and starts nothing, so it can size a server fleet or a call centre's shift.
 
-Add it to your program with `stet add PATH/TO/autoscale ops/autoscale`.
+Add it to your program with `stet add PATH/TO/autoscale ops/autoscale`, and ship that with
+`stet release`. To try an example, run `stet new app tool empty`, add the package in app/, and put
+the example in src/main.stet. Its release is out/main.
 
 ```stet
 import ops/autoscale { Measurement, Metric, Policy, Settings, State }
@@ -32,6 +34,9 @@ fn main() {
   Console.print("run {decision.capacity}: {decision.reason}")  // run 15: the demand is higher
 }
 ```
+
+If you want your own code's guards proved, write `must only panic explicitly`. A release rejects
+`must not panic` over a call of `decide`, since it doesn't use this package's proof that it never does.
 
 demo/main.stet takes a simulated fleet through a burst of traffic and a monitoring outage.
 
@@ -319,6 +324,8 @@ usually asks to keep those units while they start, and the scale-down window rem
   fallback's units are still starting.
 - By examples: the defaults, which day each weekday stands for, which error a refusal gives, the
   printed phrases, that a steady load adds nothing to the state, and saving the state.
+- By scripts: that both examples above are released and run, and so is a program with an Int, a Text,
+  a variant and a record as its keys.
 
 A saved state is checked at run time. `json.decode<State>` refuses one that has a capacity out of
 range, or whose fleet sizes aren't in order of time.

@@ -2,6 +2,9 @@
 
 pub module
 
+// A user's release checks the generic code again for their key type, and rejects a guard there
+// whose proof needs our claims. So what that code calls has a `proved require` in place of a
+// `require`.
 must not panic
 
 import json { Json }
@@ -425,7 +428,8 @@ pub fn Policy.decide<K: Owned + Equal + Copy>(
     }
   }
 
-  clamped: Size = current.clamp(@settings.min, @settings.max)
+  // `clamp` has a `require`, which a user's release couldn't prove.
+  clamped: Size = min(max(current, @settings.min), @settings.max)
   state.advance_windows(@settings, clamped, now)
   state.advance_fleet(current, now, @settings.lookback())
   survey = tracking.survey(@settings, measurements, state.fleet, clamped, now)

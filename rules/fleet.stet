@@ -197,8 +197,7 @@ pub fn Fleet.headcount(
   latest: Moment,
   startup_delay: Duration,
 ) -> Headcount {
-  require not @spans.is_empty()
-  proved require earliest <= latest
+  proved require not @spans.is_empty() and earliest <= latest
 
   claim result.fewest == @fewest(earliest, latest, startup_delay)
   claim result.most == @most(earliest, latest)
@@ -265,7 +264,7 @@ fn Fleet.count_spans(self, earliest: Moment, latest: Moment, startup_delay: Dura
 
 // How much of the latest capacity is still starting.
 pub fn Fleet.starting(self, now: Moment, startup_delay: Duration) -> Size {
-  require not @spans.is_empty()
+  proved require not @spans.is_empty()
 
   last = @spans.size - 1
   var ready = @ready(last, now, startup_delay)

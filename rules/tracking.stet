@@ -169,7 +169,7 @@ data Load { least: LoadUnits, most: LoadUnits }
 type LoadUnits = i128 where 0 <= it <= 1 << 119
 
 fn load_of(value: Amount, target: Target, headcount: Headcount) -> Load {
-  require value >= 0
+  proved require value >= 0
 
   units = i128(value.units)
   match target {
@@ -184,8 +184,7 @@ fn load_of(value: Amount, target: Target, headcount: Headcount) -> Load {
 
 // Asks for a change only if every load in the range calls for it.
 fn track(load: Load, target: Amount, current: Size, tolerance_percent: Int) -> Size {
-  require target > 0 and 0 <= tolerance_percent < 100
-
+  proved require target > 0 and 0 <= tolerance_percent < 100
   proved require load.least <= load.most
 
   spec low = calls_for(load.least, target.units, current, tolerance_percent)
