@@ -66,6 +66,10 @@ pub fn Caller.sees(edit self, after: Duration, requests: Amount) -> (Int, Reason
   answer(@ask(after, [measured(:requests, requests, after)]))
 }
 
+pub fn Caller.sees_cpu(edit self, after: Duration, percent: Amount) -> (Int, Reason) {
+  answer(@ask(after, [measured(:cpu, percent, after)]))
+}
+
 // Saves the state and loads it again, as a program that exits between calls does.
 pub fn Caller.restart(edit self) { @state = json.decode<State>(json.encode(@state)) }
 
