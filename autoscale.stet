@@ -18,7 +18,7 @@ import ./rules/settings as config
 import ./rules/steps
 import ./rules/terms {
   carries, carries_average, is_blind_call, is_hungriest, is_measured, is_valid, is_within,
-  lacks_required_data, needs_all, permits, real_size, still_matters, within_bounds,
+  lacks_required_data, needs_all, needs_no_more, permits, real_size, still_matters, within_bounds,
 }
 import ./rules/tracking
 import ./rules/window { Window }
@@ -414,7 +414,11 @@ pub fn Policy.decide<K: Owned + Equal + Copy>(
     every demand: Int {
       if result.state.remembers_dip(since, demand)
           and not (old state).remembers_dip(since, demand) {
-        result.demand is not none and asked <= demand
+        result.demand is not none
+          and asked <= demand
+          and needs_no_more(
+            demand, @settings.metrics, measurements, @settings, result.state.fleet, from, now,
+          )
       }
     }
   }

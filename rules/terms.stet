@@ -157,6 +157,39 @@ pub spec fn is_hungriest<K: Owned + Equal>(
   }
 }
 
+// The capacity that one measurement calls for if an average is over the most units that it could be.
+pub spec fn could_ask_for<K: Owned>(
+  measurement: Measurement<K>,
+  metric: Metric<K>,
+  settings: Settings<K>,
+  fleet: Fleet,
+  current: Int,
+  now: Moment,
+) -> Int {
+  most = fleet.most(measurement.at - settings.max_clock_skew, min(measurement.at, now))
+  load = load_on(most, measurement, metric)
+  calls_for(load, target_units(metric), current, settings.tolerance_percent)
+}
+
+// Whether none of these metrics needed more than this capacity, whichever size an average was of.
+pub spec fn needs_no_more<K: Owned + Equal>(
+  capacity: Int,
+  metrics: [Metric<K>],
+  measurements: [Measurement<K>],
+  settings: Settings<K>,
+  fleet: Fleet,
+  current: Int,
+  now: Moment,
+) -> Bool {
+  every metric in metrics {
+    every measurement in measurements {
+      if is_chosen(measurement, metric, measurements, now, settings.max_clock_skew) {
+        could_ask_for(measurement, metric, settings, fleet, current, now) <= capacity
+      }
+    }
+  }
+}
+
 // Whether this capacity keeps a total's newest measurement at or under its target.
 pub spec fn carries<K: Owned + Equal>(
   capacity: Int,

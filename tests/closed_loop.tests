@@ -60,7 +60,15 @@ fn Setup.settings(self) -> Settings<Signal> {
 
 fn needed(load: Load) -> Int { load.ceil_div(target).clamp(1, most_servers) }
 
+fn Setup.tolerates(self, load: Load, servers: Int) -> Bool {
+  planned = servers * target
+  (load - planned).abs() * 100 <= planned * @tolerance_percent
+}
+
 data Report { measurement: Measurement<Signal>, load: Load }
+
+// When a call with data was made, and the capacity that the true load behind that data called for.
+data Need { at: Int, servers: Int }
 
 data Site {
   setup: Setup,
@@ -68,6 +76,7 @@ data Site {
   // When each server starts, in the order that they were ordered.
   starts: List<Int>,
   reports: List<Report> = [],
+  needs: List<Need> = [],
   now: Int = 0,
 }
 
@@ -96,7 +105,17 @@ fn Site.ask(edit self, turn: Turn) -> Load {
   @now += turn.wait
   @caller.capacity = @starts.size
   report = @reports[max(@reports.size - 1 - turn.lag, 0)]
-  _ = @caller.ask(@now * 1s, [report.measurement])
+  decision = @caller.ask(@now * 1s, [report.measurement])
+
+  // In every run, the scale-up window only holds the fleet back for a load that needed no more.
+  if decision.reason is :up_window {
+    expect @needs.any(it => @now - it.at <= @setup.up_window and it.servers <= decision.capacity)
+  }
+
+  settings = @caller.policy.settings
+  current = @starts.size.clamp(settings.min, settings.max)
+  servers = if @setup.tolerates(report.load, current) { current } else { needed(report.load) }
+  @needs.push(Need { at: @now, servers })
   report.load
 }
 
@@ -138,9 +157,7 @@ test "under a steady load, the fleet settles without overshooting or turning bac
     expect min(before, needed(load)) <= site.caller.capacity <= max(before, needed(load))
   }
 
-  planned = site.caller.capacity * target
-  expect site.caller.capacity == needed(load)
-    or (load - planned).abs() * 100 <= planned * setup.tolerance_percent
+  expect site.caller.capacity == needed(load) or setup.tolerates(load, site.caller.capacity)
 }
 
 test "under a changing load, no change goes past what the reported load needs" (
