@@ -53,6 +53,11 @@ demo/main.stet takes a simulated fleet through a burst of traffic and a monitori
 6. **The schedule raises the answer to its floor,** as far as `max` and `up_step` allow.
 7. **A blind call raises it to the `fallback`,** if you gave one, as far as `up_step` allows.
 
+The scale-down window remembers each call's demand. The scale-up window remembers the most that the
+call *could have asked for,* which is its demand with each average read as being over the largest size
+that it could be of. So after 80 servers drop to 50, a 60% that may be from before the loss asks for
+no change, but lets the next call go back to 80. The same goes while units are starting.
+
 A blind call is *held for missing data,* unless the remaining metrics ask for more than the current
 capacity. If they do, both windows remember that demand like any other, though the real one may be
 higher. A new state, or a held call, counts as a demand for the current capacity. So nothing falls
@@ -180,7 +185,7 @@ the list, counted from 0.
 | `metrics` | | What to track. |
 | `tolerance_percent` | 10 | A load this close to its target asks for no change. From 0 to 99. |
 | `startup_delay` | `0s` | How long new capacity takes before it carries load. |
-| `up_window` | `0s` | Capacity rises no higher than the lowest demand within this long. |
+| `up_window` | `0s` | Capacity rises no higher than what each call within this long could have asked for. |
 | `down_window` | `5m` | Capacity falls no lower than the highest demand within this long. |
 | `up_step`, `down_step` | `:unlimited` | The largest change in one call. `:units(0)` turns a direction off. `:percent(p, at_least: n)` allows p% of the current capacity, rounded down, or n units if that's more. n must be 1 or more. |
 | `max_clock_skew` | `5s` | How far in the future a measurement may be dated. |
@@ -285,9 +290,9 @@ usually asks to keep those units while they start, and the scale-down window rem
   capacity.
 - Unless the window is 0, no fall goes below the previous call's demand, however long ago that was.
   After a pause, that demand holds for a whole window from the call that ends it.
-- Except to reach the floor or a blind call's fallback, no rise goes above an earlier call's demand,
-  until a call finds that the demand has left the scale-up window. The demand of a call that was held
-  for missing data doesn't count.
+- Except to reach the floor or a blind call's fallback, no rise goes above the most that an earlier
+  call could have asked for, until a call finds that it has left the scale-up window. A call that was
+  held for missing data doesn't count.
 - Both let go, however seldom you call. Say that after some call, no call is blind, and the demand
   stays in a range. Once that call has left the window, only a bound, a step limit or the floor keeps
   the capacity out of the range. If a pause comes right after that call, the scale-down window counts

@@ -68,6 +68,20 @@ pub spec fn Policy.is_in_force(self, entry: Entry, now: Moment) -> Bool {
 // This holds of any two policies that `Policy.new` made with the same `time_zone`.
 pub spec fn Policy.has_zone_of(self, other: Policy<K>) -> Bool { identical(@zone, other.zone) }
 
+// Whether the call that left this state needed no more than this capacity, whichever size its
+// averages were of.
+pub spec fn Policy.needs_no_more(
+  self,
+  capacity: Int,
+  measurements: [Measurement<K>],
+  state: State,
+  current: Int,
+  now: Moment,
+) -> Bool {
+  from = within_bounds(@settings, current)
+  needs_no_more(capacity, @settings.metrics, measurements, @settings, state.fleet, from, now)
+}
+
 // What one call leaves for the next. Keep one for each fleet.
 pub type State {
   peaks: Window,
@@ -93,7 +107,8 @@ pub spec fn State.remembers(self, since: Moment, demand: Int) -> Bool {
   @peaks.covers(since, demand)
 }
 
-// The same, for a demand at least this low.
+// Whether the scale-up window remembers a call, from this time or later, that could have asked for
+// no more than this.
 pub spec fn State.remembers_dip(self, since: Moment, demand: Int) -> Bool {
   @troughs.dips_to(since, demand)
 }
@@ -202,14 +217,17 @@ fn State.advance_fleet(edit self, current: Int, now: Moment, memory: Duration) {
   @fleet.advance(now, current.clamp(0, Size.largest()), is_recommended, memory)
 }
 
-fn State.remember(edit self, situation: limits.Situation, now: Moment) {
+fn State.remember(edit self, situation: limits.Situation, highest_possible: Size, now: Moment) {
   if situation.is_waiting_for_data() {
     // The real demand is unknown. It delays a fall once the data is back, but never a rise, since
     // an overloaded fleet is the likeliest to lose measurements.
     @peaks.add_peak(now, situation.current)
   } else {
     @peaks.add_peak(now, situation.demand)
-    @troughs.add_trough(now, situation.demand)
+
+    // A demand may be low just because an average's size is in doubt, and that mustn't delay a
+    // rise.
+    @troughs.add_trough(now, highest_possible)
   }
 }
 
@@ -383,10 +401,13 @@ pub fn Policy.decide<K: Owned + Equal + Copy>(
     }
   }
 
-  // Likewise a demand limits any rise above the floor and a blind call's fallback, unless its call
-  // was held for missing data.
-  claim if result.demand is some(demand) and (not is_blind or demand.capacity > from) {
-    result.state.remembers_dip(now, demand.capacity)
+  // Likewise the most that a call could have asked for limits any rise above the floor and a blind
+  // call's fallback, unless it was held for missing data.
+  claim every capacity: Size {
+    if (not is_blind or asked > from)
+        and @needs_no_more(capacity, measurements, result.state, current, now) {
+      result.state.remembers_dip(now, capacity)
+    }
   }
 
   claim every since: Moment {
@@ -416,9 +437,7 @@ pub fn Policy.decide<K: Owned + Equal + Copy>(
           and not (old state).remembers_dip(since, demand) {
         result.demand is not none
           and asked <= demand
-          and needs_no_more(
-            demand, @settings.metrics, measurements, @settings, result.state.fleet, from, now,
-          )
+          and @needs_no_more(demand, measurements, result.state, current, now)
       }
     }
   }
@@ -447,7 +466,7 @@ pub fn Policy.decide<K: Owned + Equal + Copy>(
     floor: scheduled?.capacity else 0,
   }
 
-  state.remember(situation, now)
+  state.remember(situation, survey.highest_possible, now)
   var proposal = limits.restrain(@settings, situation)
 
   // If the clamp made the whole change, then the bound is the reason for it.

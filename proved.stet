@@ -31,6 +31,10 @@ spec fn Call.allowed(self, decision: Decision<Text>) -> Int {
   max(@clamped(), max(floor_of(decision), fallback))
 }
 
+spec fn Call.needs_no_more(self, capacity: Int, decision: Decision<Text>) -> Bool {
+  @policy.needs_no_more(capacity, @measurements, decision.state, @current, @now)
+}
+
 // Whether something that happened at `since` is out of a window. One of 0 is turned off.
 fn has_left(window: Duration, since: Moment, now: Moment) -> Bool {
   window == 0s or now - since > window
@@ -65,10 +69,10 @@ pub fn keeps_demand(start: State, first: Call, later: [Call]) -> Bool {
   true
 }
 
-// Nor does any scale up above it, except to the floor or a blind call's fallback, until it has left
-// the scale-up window. A call that was held for missing data doesn't count, since its real demand
-// is unknown.
-pub fn waits_to_rise(start: State, first: Call, later: [Call]) -> ProofOnly<Bool> {
+// If the first call needed no more than `enough`, whichever size its averages were of, then no call
+// scales up above that until it has left the scale-up window, except to the floor or a blind call's
+// fallback. A call that was held for missing data doesn't count, since its real demand is unknown.
+pub fn waits_to_rise(start: State, first: Call, later: [Call], enough: Size) -> ProofOnly<Bool> {
   claim result
 
   opening = first.make(start)
@@ -77,19 +81,20 @@ pub fn waits_to_rise(start: State, first: Call, later: [Call]) -> ProofOnly<Bool
     return proof_only(true)
   }
 
+  spec is_limit = first.needs_no_more(enough, opening)
   var state = opening.state, since = first.now
   spec var is_kept = true
   for call in later {
-    invariant is_kept and state.remembers_dip(since, demand.capacity)
+    invariant if is_limit { is_kept and state.remembers_dip(since, enough) }
 
     if has_left(call.policy.settings.up_window, since, call.now) { break }
     decision = call.make(state)
-    spec is_kept = is_kept and decision.capacity <= max(call.allowed(decision), demand.capacity)
+    spec is_kept = is_kept and decision.capacity <= max(call.allowed(decision), enough)
     state = decision.state
     since = min(since, call.now)
   }
 
-  proof_only(is_kept)
+  proof_only(is_kept or not is_limit)
 }
 
 // Both windows let go. Say that the first call comes before `since`, and that each later one has
@@ -363,6 +368,7 @@ pub fn only_when_blind(start: State, call: Call, bare: Policy<Text>) -> ProofOnl
 
   prove backed.missing == plain.missing
   prove backed.scheduled == plain.scheduled
+  prove backed.state.has_windows_of(plain.state)
 
   spec has_fallen_back = call.is_blind()
     and call.policy.settings.fallback is some(fallback)

@@ -157,7 +157,8 @@ pub spec fn is_hungriest<K: Owned + Equal>(
   }
 }
 
-// The capacity that one measurement calls for if an average is over the most units that it could be.
+// The capacity that one measurement calls for if an average is over the most units that it could
+// be.
 pub spec fn could_ask_for<K: Owned>(
   measurement: Measurement<K>,
   metric: Metric<K>,

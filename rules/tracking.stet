@@ -2,8 +2,8 @@
 import ./fleet { Fleet, Headcount }
 import ./settings { Amount, Metric, Settings, Target }
 import ./terms {
-  asks_for, calls_for, carries, carries_average, is_chosen, is_hungriest, is_measured, is_usable,
-  is_valid, lacks_required_data, needs_all,
+  asks_for, calls_for, carries, carries_average, could_ask_for, is_chosen, is_hungriest,
+  is_measured, is_usable, is_valid, lacks_required_data, needs_all, needs_no_more,
 }
 
 pub data Measurement<K: Owned> { key: K, value: Amount, at: Moment }
@@ -14,6 +14,8 @@ pub data Demand<K: Owned> { metric: K, capacity: Size }
 pub data Survey<K: Owned> {
   // In a tie, this is the metric that's listed first.
   hungriest: Demand<K>? = none,
+  // The most that any metric could have asked for. It needn't be the hungriest one.
+  highest_possible: Size = 0,
   // The required metrics that have no usable measurement.
   missing: List<K> = [],
 }
@@ -34,6 +36,12 @@ pub fn survey<K: Owned + Equal + Copy>(
   claim is_hungriest(
     result.hungriest, settings.metrics, measurements, settings, fleet, current, now,
   )
+  claim result.asks() <= result.highest_possible
+  claim every capacity: Size {
+    (result.highest_possible <= capacity)
+      == needs_no_more(capacity, settings.metrics, measurements, settings, fleet, current, now)
+  }
+
   claim result.missing
     == settings.metrics
       .filter(
@@ -73,19 +81,38 @@ pub fn survey<K: Owned + Equal + Copy>(
       now,
     )
 
-    capacity = demand_of(metric, settings, measurements, fleet, current, now) else {
+    invariant if found.asks() < current {
+      every earlier in settings.metrics[..at] {
+        carries(found.asks(), earlier, measurements, now, settings.max_clock_skew)
+          and carries_average(
+            found.asks(),
+            earlier,
+            measurements,
+            fleet,
+            now,
+            settings.max_clock_skew,
+          )
+      }
+    }
+
+    request = demand_of(metric, settings, measurements, fleet, current, now) else {
       if metric.is_required { found.missing.push(metric.key) }
       continue
     }
 
-    if found.hungriest is some(demand) and demand.capacity >= capacity { continue }
-    found.hungriest = Demand { metric: metric.key, capacity }
+    found.highest_possible = max(found.highest_possible, request.highest_possible)
+    if found.hungriest is some(demand) and demand.capacity >= request.capacity { continue }
+    found.hungriest = Demand { metric: metric.key, capacity: request.capacity }
   }
 
   found
 }
 
 spec fn Survey.asks(self) -> Int { @hungriest?.capacity else 0 }
+
+// What one metric asks for, and what it would if an average were over the most units that it could
+// be.
+data Request { capacity: Size, highest_possible: Size }
 
 // Returns none if the metric has no usable measurement.
 fn demand_of<K: Owned + Equal + Copy>(
@@ -95,26 +122,28 @@ fn demand_of<K: Owned + Equal + Copy>(
   fleet: Fleet,
   current: Size,
   now: Moment,
-) -> Size? {
+) -> Request? {
   proved require is_valid(settings) and metric.target.amount() > 0 and not fleet.spans.is_empty()
 
   claim (result is not none) == is_measured(metric, measurements, now, settings.max_clock_skew)
-  claim if result is some(capacity) and capacity < current {
+  claim if result?.capacity is some(capacity) and capacity < current {
     carries(capacity, metric, measurements, now, settings.max_clock_skew)
       and carries_average(capacity, metric, measurements, fleet, now, settings.max_clock_skew)
   }
 
-  claim if result is some(capacity) and capacity > current {
+  claim if result?.capacity is some(capacity) and capacity > current {
     needs_all(capacity, metric, measurements, settings, fleet, now)
   }
 
-  claim if result is some(capacity) {
+  claim if result is some(request) {
     (any measurement in measurements {
       is_chosen(measurement, metric, measurements, now, settings.max_clock_skew)
     })
       and every measurement in measurements {
         if is_chosen(measurement, metric, measurements, now, settings.max_clock_skew) {
-          capacity == asks_for(measurement, metric, settings, fleet, current, now)
+          request.capacity == asks_for(measurement, metric, settings, fleet, current, now)
+            and request.highest_possible
+              == could_ask_for(measurement, metric, settings, fleet, current, now)
         }
       }
   }
@@ -125,7 +154,11 @@ fn demand_of<K: Owned + Equal + Copy>(
   earliest = measurement.at - settings.max_clock_skew
   headcount = fleet.headcount(earliest, min(measurement.at, now), settings.startup_delay)
   load = load_of(measurement.value, metric.target, headcount)
-  track(load, metric.target.amount(), current, settings.tolerance_percent)
+  heaviest = Load { least: load.most, most: load.most }
+  Request {
+    capacity: track(load, metric.target.amount(), current, settings.tolerance_percent),
+    highest_possible: track(heaviest, metric.target.amount(), current, settings.tolerance_percent),
+  }
 }
 
 fn newest<K: Owned + Equal + Copy>(

@@ -136,8 +136,8 @@ fn Model.ready(self, call: Int, second: Int) -> Int {
   ready
 }
 
-// Tries every number of units that could have been reporting, and takes the smallest change.
-fn Model.wanted(self, rule: Rule, reading: Reading, current: Int, now: Int) -> Int {
+// What a reading calls for with each number of units that could have been reporting, in order.
+fn Model.answers(self, rule: Rule, reading: Reading, current: Int, now: Int) -> List<Int> {
   earliest = now - reading.age - @setup.skew
   var latest = min(now - reading.age, now)
   var latest_half = latest * 2
@@ -168,8 +168,7 @@ fn Model.wanted(self, rule: Rule, reading: Reading, current: Int, now: Int) -> I
     answers.push(if is_close { current } else { load.ceil_div(rule.target) })
   }
 
-  answers.sort()
-  current.clamp(answers[0], answers[answers.size - 1])
+  answers.sorted()
 }
 
 // Whatever is from after a clock that was set back counts as happening now.
@@ -250,13 +249,16 @@ fn Model.decide(edit self, readings: [Reading], capacity: Int, now: Int) -> Outc
 
   @sizes.push((now, size))
 
-  var demands = List<Demand<Signal>>(), missing = List<Signal>()
+  var demands = List<Demand<Signal>>(), missing = List<Signal>(), possible = List<Int>()
   for (key, rule) in setup.rules() {
     usable = readings.filter(
       it => it.key == key and it.value >= 0 and -setup.skew <= it.age <= rule.max_age
     )
     if usable.max_by(it => (-it.age, it.value)) is some(reading) {
-      demands.push(Demand { metric: key, capacity: @wanted(rule, reading, current, now) })
+      answers = @answers(rule, reading, current, now)
+      smallest_change = current.clamp(answers[0], answers[answers.size - 1])
+      demands.push(Demand { metric: key, capacity: smallest_change })
+      possible.extend(answers)
     } else if rule.is_required {
       missing.push(key)
     }
@@ -308,7 +310,10 @@ fn Model.decide(edit self, readings: [Reading], capacity: Int, now: Int) -> Outc
 
   @last_demand = if is_blind { max(demand, current) } else { demand }
   @peaks.push((now, @last_demand))
-  if not is_blind or demand > current { @troughs.push((now, demand)) }
+  if (not is_blind or demand > current) and possible.max() is some(most) {
+    @troughs.push((now, most))
+  }
+
   @recommended = next
 
   var starting = size - @ready(@sizes.size - 1, now)
