@@ -52,3 +52,33 @@ test "nor does one that isn't the hungriest metric" {
   expect answer(decision) == (60, :scale_up) and decision.demand?.metric == :requests
   expect caller.sees_cpu(2m, 80) == (80, :scale_up)
 }
+
+// 5 units, with a required total and an optional queue.
+fn with_optional_queue() -> Caller {
+  total = Metric<Signal> { key: :requests, target: :per_unit(100) }
+  queue = Metric<Signal> { key: :queue, target: :per_unit(10), is_required: false }
+  Caller.new(Settings { ..by_cpu(), metrics: [total, queue] }, 5)
+}
+
+test "a blind call's partial demand doesn't delay a rise, whether or not the data is back" {
+  (key, value, wanted) = each((Signal.requests, Amount(8000), 80), (Signal.queue, Amount(900), 90))
+  var caller = with_optional_queue()
+  expect answer(caller.ask(0m, [measured(:queue, 60)])) == (6, :scale_up)
+  expect answer(caller.ask(1m, [measured(key, value, 1m)])) == (wanted, :scale_up)
+}
+
+test "an earlier call still holds back a blind one, which doesn't make the wait longer" {
+  var caller = with_optional_queue()
+  expect caller.sees(0m, 500) == (5, :on_target)
+  decision = caller.ask(1m, [measured(:queue, 60, 1m)])
+  expect answer(decision) == (5, :up_window) and decision.demand?.capacity == 6
+  for minute in 2..=10 { expect caller.sees(minute * 1m, 8000) == (5, :up_window) }
+  expect caller.sees(11m, 8000) == (80, :scale_up)
+}
+
+test "the scale-down window still remembers a blind call's demand" {
+  var caller = with_optional_queue()
+  expect answer(caller.ask(0m, [measured(:queue, 600)])) == (60, :scale_up)
+  for minute in 1..=5 { expect caller.sees(minute * 1m, 500) == (60, :down_window) }
+  expect caller.sees(6m, 500) == (5, :scale_down)
+}
