@@ -435,7 +435,7 @@ pub fn Policy.decide<K: Owned + Equal + Copy>(
     every demand: Int {
       if result.state.remembers_dip(since, demand)
           and not (old state).remembers_dip(since, demand) {
-        result.demand is not none
+        not is_blind
           and asked <= demand
           and @needs_no_more(demand, measurements, result.state, current, now)
       }

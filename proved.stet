@@ -156,6 +156,40 @@ pub fn lets_go(
   proof_only(is_kept)
 }
 
+// The scale-up window only holds the fleet back for a call that had all its required data, and
+// needed no more. Say that the first call comes before `since`, and that each later one was blind,
+// or could have needed more than `held`. Then once the window no longer reaches back before
+// `since`, only the maximum or the step limit stops a rise at `held` or below, short of the demand.
+pub fn waits_only_for_cause(
+  start: State,
+  first: Call,
+  later: [Call],
+  since: Moment,
+  held: Size,
+) -> ProofOnly<Bool> {
+  proved require first.now < since
+
+  claim result
+
+  var state = first.make(start).state
+  spec var is_kept = true, has_cause = false
+  for call in later {
+    invariant is_kept and (has_cause or not state.remembers_dip(since, held))
+
+    decision = call.make(state)
+    spec settings = call.policy.settings
+    spec from = call.clamped()
+    spec is_held = decision.capacity <= held
+      and decision.capacity < min(decision.demand?.capacity else 0, settings.max)
+      and permits(settings.up_step, from, decision.capacity + 1 - from)
+    spec is_kept = is_kept and (not is_held or has_cause or call.now - since < settings.up_window)
+    spec has_cause = has_cause or (not call.is_blind() and call.needs_no_more(held, decision))
+    state = decision.state
+  }
+
+  proof_only(is_kept)
+}
+
 // Whether the capacity that a call has covers the load, where each measurement was taken before
 // anything that was ordered after the first call had to have started.
 spec fn Call.is_covered(self, first: Call) -> Bool {
