@@ -38,6 +38,9 @@ has no usable measurement, or no metric has one.
 15. The fallback isn't a demand. It changes neither `demand`, `missing` and `scheduled` nor what the
     call adds to the windows.
 16. A program that uses the package can be released by following README.md.
+17. The scale-up window only holds me back for a call that had all its required data and needed no
+    more, whichever size its averages were of.
+18. With no scale-up window, what that window would remember changes no recommendation.
 
 ## Other rules
 - If the clamp makes the whole change, the reason is that bound, even while data is missing.
@@ -47,6 +50,8 @@ has no usable measurement, or no metric has one.
 - If two metrics are equally hungry, the decision names the one that's listed first.
 - A demand that's exactly one window old is still within it. A window of 0 holds nothing back.
 - A window holds a change back, and never starts one.
+- A state that an older version saved may hold a blind or doubtful demand in the scale-up window.
+  Nothing marks it as one, so it still holds back a rise until it leaves the window.
 - The first call can scale up at once, whatever the scale-up window.
 - Time in which no call is made counts towards a window, and a pause brings back only the last call's
   demand. So it doesn't bring back the current capacity that a new state counted as.

@@ -59,9 +59,10 @@ that it could be of. So after 80 servers drop to 50, a 60% that may be from befo
 no change, but lets the next call go back to 80. The same goes while units are starting.
 
 A blind call is *held for missing data,* unless the remaining metrics ask for more than the current
-capacity. If they do, both windows remember that demand like any other, though the real one may be
-higher. A new state, or a held call, counts as a demand for the current capacity. So nothing falls
-below that for a whole `down_window` after a restart that loses the state, or after a held call.
+capacity. If they do, the scale-down window remembers that demand like any other. The real one may be
+higher, so no blind call adds to the scale-up window, though what earlier calls left there still holds
+back its own rise. A new state, or a held call, counts as a demand for the current capacity. So nothing
+falls below that for a whole `down_window` after a restart that loses the state, or after a held call.
 
 A *pause* is a gap between two calls that's longer than the later one's `down_window`. The first call
 after it takes what the last call counted as its demand to have been made again now, so that holds
@@ -185,7 +186,7 @@ the list, counted from 0.
 | `metrics` | | What to track. |
 | `tolerance_percent` | 10 | A load this close to its target asks for no change. From 0 to 99. |
 | `startup_delay` | `0s` | How long new capacity takes before it carries load. |
-| `up_window` | `0s` | Capacity rises no higher than what each call within this long could have asked for. |
+| `up_window` | `0s` | Capacity rises no higher than what each call within this long could have asked for, unless that call was blind. |
 | `down_window` | `5m` | Capacity falls no lower than the highest demand within this long. |
 | `up_step`, `down_step` | `:unlimited` | The largest change in one call. `:units(0)` turns a direction off. `:percent(p, at_least: n)` allows p% of the current capacity, rounded down, or n units if that's more. n must be 1 or more. |
 | `max_clock_skew` | `5s` | How far in the future a measurement may be dated. |
@@ -257,7 +258,7 @@ usually asks to keep those units while they start, and the scale-down window rem
   An average is read against the sizes that the state says the fleet could have had. That it doesn't
   allow for too many, which would hold a change back, is only tested.
 - No change goes past the demand, except to rise as far as the floor or a blind call's fallback.
-- Only a bound, a step limit or a demand within the window stops a rise short of the demand. A fall
+- Only a bound, a step limit or a call within the window stops a rise short of the demand. A fall
   can also be stopped by the floor, missing data, a new state or the last demand before a pause.
 - A fall never leaves a metric's newest usable measurement over its target. For an average, that holds
   even if every unit that had been ordered was carrying load. An optional metric with no usable
@@ -291,8 +292,11 @@ usually asks to keep those units while they start, and the scale-down window rem
 - Unless the window is 0, no fall goes below the previous call's demand, however long ago that was.
   After a pause, that demand holds for a whole window from the call that ends it.
 - Except to reach the floor or a blind call's fallback, no rise goes above the most that an earlier
-  call could have asked for, until a call finds that it has left the scale-up window. A call that was
-  held for missing data doesn't count.
+  call could have asked for, until a call finds that it has left the scale-up window. A blind call
+  doesn't count.
+- The scale-up window only holds a rise back for a call within it that wasn't blind, and that needed
+  no more even if each average was of the largest size that the state allows for. That's proved of what
+  `decide` adds to the window, and not of what a saved state already holds.
 - Both let go, however seldom you call. Say that after some call, no call is blind, and the demand
   stays in a range. Once that call has left the window, only a bound, a step limit or the floor keeps
   the capacity out of the range. If a pause comes right after that call, the scale-down window counts
@@ -326,7 +330,8 @@ usually asks to keep those units while they start, and the scale-down window rem
 - With a simulated fleet that follows the recommendations and has no schedule, where units start
   early and measurements come late or are dated ahead: that a steady load settles, and that no
   change overshoots, even when the bounds move past the fleet, it's resized from outside, or a
-  fallback's units are still starting.
+  fallback's units are still starting. In all those runs, that `:up_window` is only given if a true
+  load within the window needed no more.
 - By examples: the defaults, which day each weekday stands for, which error a refusal gives, the
   printed phrases, that a steady load adds nothing to the state, and saving the state.
 - By scripts: that both examples above are released and run, and so is a program with an Int, a Text,

@@ -218,10 +218,10 @@ fn State.advance_fleet(edit self, current: Int, now: Moment, memory: Duration) {
 }
 
 fn State.remember(edit self, situation: limits.Situation, highest_possible: Size, now: Moment) {
-  if situation.is_waiting_for_data() {
+  if situation.is_data_missing {
     // The real demand is unknown. It delays a fall once the data is back, but never a rise, since
     // an overloaded fleet is the likeliest to lose measurements.
-    @peaks.add_peak(now, situation.current)
+    @peaks.add_peak(now, max(situation.demand, situation.current))
   } else {
     @peaks.add_peak(now, situation.demand)
 
@@ -402,10 +402,9 @@ pub fn Policy.decide<K: Owned + Equal + Copy>(
   }
 
   // Likewise the most that a call could have asked for limits any rise above the floor and a blind
-  // call's fallback, unless it was held for missing data.
+  // call's fallback, unless it was blind.
   claim every capacity: Size {
-    if (not is_blind or asked > from)
-        and @needs_no_more(capacity, measurements, result.state, current, now) {
+    if not is_blind and @needs_no_more(capacity, measurements, result.state, current, now) {
       result.state.remembers_dip(now, capacity)
     }
   }

@@ -71,17 +71,12 @@ pub fn keeps_demand(start: State, first: Call, later: [Call]) -> Bool {
 
 // If the first call needed no more than `enough`, whichever size its averages were of, then no call
 // scales up above that until it has left the scale-up window, except to the floor or a blind call's
-// fallback. A call that was held for missing data doesn't count, since its real demand is unknown.
+// fallback. A blind call doesn't count, since its real demand is unknown.
 pub fn waits_to_rise(start: State, first: Call, later: [Call], enough: Size) -> ProofOnly<Bool> {
   claim result
 
   opening = first.make(start)
-  demand = opening.demand else return proof_only(true)
-  if not opening.missing.is_empty() and demand.capacity <= first.clamped() {
-    return proof_only(true)
-  }
-
-  spec is_limit = first.needs_no_more(enough, opening)
+  spec is_limit = not first.is_blind() and first.needs_no_more(enough, opening)
   var state = opening.state, since = first.now
   spec var is_kept = true
   for call in later {

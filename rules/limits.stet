@@ -46,7 +46,7 @@ pub data Situation {
 }
 
 // Whether data is missing, and what there is doesn't ask for more capacity.
-pub fn Situation.is_waiting_for_data(self) -> Bool { @is_data_missing and @demand <= @current }
+fn Situation.is_waiting_for_data(self) -> Bool { @is_data_missing and @demand <= @current }
 
 pub fn restrain<K: Owned>(settings: Settings<K>, situation: Situation) -> Proposal {
   Situation { current, demand, .. } = situation

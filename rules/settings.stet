@@ -38,7 +38,8 @@ pub data Settings<K: Owned> {
   tolerance_percent: Int = 10,
   // How long new capacity takes before it carries any load.
   startup_delay: Duration = 0s,
-  // Capacity rises no higher than what each call within this long could have asked for.
+  // Capacity rises no higher than what each call within this long could have asked for, if it had
+  // all its required data.
   up_window: Duration = 0s,
   // Capacity falls no lower than the highest demand within this long.
   down_window: Duration = 5m,

@@ -310,10 +310,7 @@ fn Model.decide(edit self, readings: [Reading], capacity: Int, now: Int) -> Outc
 
   @last_demand = if is_blind { max(demand, current) } else { demand }
   @peaks.push((now, @last_demand))
-  if (not is_blind or demand > current) and possible.max() is some(most) {
-    @troughs.push((now, most))
-  }
-
+  if not is_blind and possible.max() is some(most) { @troughs.push((now, most)) }
   @recommended = next
 
   var starting = size - @ready(@sizes.size - 1, now)
