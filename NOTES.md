@@ -7,8 +7,8 @@
   even if every metric is optional. The alternative would cut a busy fleet just as its monitoring fails.
 
 ## Rules that must always hold
-"Current" means the current capacity, after it has been clamped to the bounds. The "floor" is the
-highest capacity of any entry of the schedule that's in force. A call is "blind" if a required metric
+"Current" means the capacity that the caller passes, right or wrong, after it has been clamped to the
+bounds. The "floor" is the highest capacity of any entry of the schedule that's in force. A call is "blind" if a required metric
 has no usable measurement, or no metric has one.
 
 1. I'm never told to run less than my minimum or more than my maximum.

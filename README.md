@@ -136,6 +136,16 @@ A local time that the clocks skip means the moment of the jump. One that comes t
 for a start, and the second for an end. The zones' rules are built in from Stet's `tzdata`, so if
 your country changes its clocks' rules, rebuild with a newer copy.
 
+## `current` is trusted
+**One wrong `current` can empty your fleet.** Every rule is measured from it, so neither the
+scale-down window, a step limit nor missing data protects units that it leaves out. If 80 servers are
+at 60% and your inventory says 0 for one call, you're told to run `min`. **-1 doesn't mean "unknown"
+here,** as it does in a measurement. It means an empty fleet, even in a blind call.
+
+**If you don't know it, skip the call.** Leave the fleet as it is, and keep the state for the next
+call. Never pass 0 or -1 in its place, and treat a failed or partial inventory as not knowing. If you
+find that a call's `current` was wrong, discard its decision, and go on from the state that you passed it.
+
 ## Capacity that's starting
 `current` is everything that you've ordered, **including what's still starting.** When it has changed
 to what the last call recommended, the package takes that to have happened just after that call, and

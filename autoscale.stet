@@ -251,6 +251,7 @@ pub data Decision<K: Owned> {
 
 // Recommends a capacity. The measurements may be in any order, and each metric uses its newest
 // usable one. `current` is all the capacity that has been ordered, including what's still starting.
+// It's trusted, and -1 means an empty fleet, so skip the call if you don't know it.
 pub fn Policy.decide<K: Owned + Equal + Copy>(
   self,
   take state: State,
