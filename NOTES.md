@@ -7,9 +7,11 @@
   even if every metric is optional. The alternative would cut a busy fleet just as its monitoring fails.
 
 ## Rules that must always hold
-"Current" means the capacity that the caller passes, right or wrong, after it has been clamped to the
-bounds. The "floor" is the highest capacity of any entry of the schedule that's in force. A call is "blind" if a required metric
-has no usable measurement, or no metric has one.
+"Current" means the capacity that the caller passes, right or wrong, after it has been clamped to
+the bounds. The "floor" is the highest capacity of any entry of the schedule that's in force. A call
+is "blind" if a required metric has no usable measurement, or no metric has one. Time is what the
+calls and the measurements' dates say. So if the clock jumps forward, or goes back by no more than
+the time between two calls, the rules on windows, starting units and averages can fail in real time.
 
 1. I'm never told to run less than my minimum or more than my maximum.
 2. A blind call never tells me to run less than the current capacity, whatever my fallback, but it can
@@ -56,9 +58,11 @@ has no usable measurement, or no metric has one.
 - Time in which no call is made counts towards a window, and a pause brings back only the last call's
   demand. So it doesn't bring back the current capacity that a new state counted as.
 - A clock that's set back makes no pause.
-- If the clock is set back, whatever was remembered from after the new time counts as happening now.
-  An average that's dated no later than that could be of any size that the fleet has had from its
-  date until just after the clock changed, so it only asks for what would be right for them all.
+- If a call is dated before the last one, the clock was set back, and whatever was remembered from
+  after that call's time counts as happening then. An average that's dated no later than that could be
+  of any size that the fleet has had from its date until just after that call, so it only asks for what
+  would be right for them all. This only holds if the clock went back by more than the time between
+  the two calls. After a smaller change, an average's date is believed, and it can undo a cut.
 - A state may be used with a different policy. A longer window, `max_age` or `startup_delay` doesn't
   bring back what was forgotten, and nor does a clock that's set back.
 - When a fleet shrinks, the units that are still starting are taken to go first.

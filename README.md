@@ -176,12 +176,23 @@ needs none of these assumptions, and can be measured when there's no capacity at
 - **Date each one no earlier than it was taken.** Its date is trusted, apart from `max_clock_skew`.
   One that's taken just after a cut from 10 to 5, but dated before it, is read as being over 10
   units, and can undo the cut.
-- **When your clock is set back, drop the measurements that you took before that.** Otherwise one
-  counts as new when its date comes round again, which can take 10 servers at 90% to 15, and then 23.
 - **With `min: 0` and only averages, an idle fleet can fall to 0 and stay there,** since nothing is
   left to report a load. To avoid that, set `min` to 1 or more, or add a `:per_unit` metric that's
   measured outside the fleet, such as the length of its queue. A fallback is no cure: the silence
   makes the call blind, so an idle fleet would go back and forth between 0 and the fallback.
+
+## Take care with the clock
+The package only knows the times that you pass it, so prefer a clock that's corrected gradually.
+- **A clock that's set back is only noticed if a call is dated before the last one.** A change that's
+  no more than the time between your calls can't be seen. If 20 servers are cut to 10 and the clock
+  goes back 30 seconds, their 60% may be dated before the cut, and orders 20 again. So after such a
+  change, only pass averages that are dated later than your last call before it.
+- **A jump forward is never noticed.** It counts as time that has passed, so units seem to have started
+  and both windows let go early. With a 3-minute `startup_delay`, a jump of 5 minutes takes 10 servers
+  at 90% to 15, and then 23. So after one, make no call until `startup_delay` has really passed, and
+  both windows too if you rely on them.
+- **When your clock is set back by any amount, drop the measurements that you took before that.**
+  Otherwise one counts as new when its date comes round again, which can order the same units twice.
 
 ## Settings
 `Policy.new` fails with a `SettingsError` if the bounds cross, there's no metric, a key is repeated,
@@ -236,7 +247,8 @@ Convert with `Amount(n)`, or `Amount.from_float(x, :half_even)`, which returns n
 ## What's proved
 These hold for any settings that are accepted, and any state, measurements and time. Every rise and
 fall is measured from the current capacity *after it's clamped.* So lowering `max` cuts a fleet at
-once, whatever the windows, the step limit or missing data.
+once, whatever the windows, the step limit or missing data. They take `current` on trust, and measure
+all time by `now`, so they say nothing of a change of the clock that the calls don't show.
 
 The claims are on `Policy.decide`, in the terms of rules/terms.stet and rules/schedule_terms.stet,
 and are checked with Int, Text and a variant as the key. Those that take several calls are in
@@ -295,7 +307,7 @@ usually asks to keep those units while they start, and the scale-down window rem
 - The demand's capacity, `missing`, `scheduled` and what a call leaves in the windows are the same as
   they would be with no fallback.
 
-**Windows,** even if the policy changes or the clock is set back
+**Windows,** even if the policy changes or a call is dated before the last one
 - No fall goes below an earlier call's demand, until a call finds that it has left the scale-down
   window. A new state or a call that's held for missing data counts as a demand for the current
   capacity.
@@ -343,7 +355,8 @@ usually asks to keep those units while they start, and the scale-down window rem
   fallback's units are still starting. In all those runs, that `:up_window` is only given if a true
   load within the window needed no more.
 - By examples: the defaults, which day each weekday stands for, which error a refusal gives, the
-  printed phrases, that a steady load adds nothing to the state, and saving the state.
+  printed phrases, that a steady load adds nothing to the state, saving the state, and the answers to
+  a wrong `current` or a clock that jumps.
 - By scripts: that both examples above are released and run, and so is a program with an Int, a Text,
   a variant and a record as its keys.
 
