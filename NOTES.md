@@ -1,10 +1,7 @@
 # Notes
 
 ## Open questions
-- **Should a blind call cut a fleet that's above the fallback?** We say no. The ticket says that a
-  blind call recommends the fallback, but SPEC.md says that capacity never falls while data is missing
-  (rule 2). So 60 units with a fallback of 40 stay at 60, with the reason `:missing_data`. That's so
-  even if every metric is optional. The alternative would cut a busy fleet just as its monitoring fails.
+None.
 
 ## Rules that must always hold
 "Current" means the capacity that the caller passes, right or wrong, after it has been clamped to
@@ -46,6 +43,8 @@ the time between two calls, the rules on windows, starting units and averages ca
 
 ## Other rules
 - If the clamp makes the whole change, the reason is that bound, even while data is missing.
+- A blind call holds a fleet that's above the fallback, with `:missing_data`, even if every metric is
+  optional.
 - The fallback wins a tie for the reason. Unless the clamp made the whole change, a blind call that
   ends at the fallback gives `:fallback`, and one that ends below it gives `:up_step`, even if the
   floor or the maximum gives the same number, or the step limit is 0.
