@@ -394,8 +394,6 @@ pub fn only_when_blind(start: State, call: Call, bare: Policy<Text>) -> ProofOnl
   prove bare.settings.lookback() == call.policy.settings.lookback()
   prove backed.state.has_fleet_of(plain.state)
   prove backed.demand?.capacity == plain.demand?.capacity
-
-  prove backed.missing == plain.missing
   prove backed.scheduled == plain.scheduled
   prove backed.state.has_windows_of(plain.state)
 

@@ -71,6 +71,7 @@ pub fn survey<K: Owned + Equal + Copy>(
 
   var found = Survey<K> {}
   for at, metric in settings.metrics {
+    // The survey is right for the metrics so far.
     invariant is_hungriest(
       found.hungriest,
       settings.metrics[..at],
