@@ -35,8 +35,9 @@ fn main() {
 }
 ```
 
-If you want your own code's guards proved, write `must only panic explicitly`. A release rejects
-`must not panic` over a call of `decide`, since it doesn't use this package's proof that it never does.
+To have your own code's guards proved, write `must only panic explicitly`. Don't put `must not panic`
+on a module that calls `decide`: your release doesn't use this package's proof that it can't panic,
+and rejects the call.
 
 demo/main.stet takes a simulated fleet through a burst of traffic and a monitoring outage.
 
