@@ -14,40 +14,30 @@ the time between two calls, the rules on windows, starting units and averages ca
 2. A blind call never tells me to run less than the current capacity, whatever my fallback, but it can
    still tell me to run more.
 3. No recommendation is further from the current capacity than its step limit.
-4. I'm never scaled down below the highest demand within the scale-down window.
-5. The hungriest metric sets the demand, and I get it unless a bound, a window, a step limit or
+4. While I have a scale-down window, I'm never scaled down below the highest demand within it, or
+   below the previous call's demand, however long ago that was.
+5. If my load stays low and I have all my data, that window lets go in the end, however seldom I call.
+6. The scale-up window only holds me back for a call that wasn't blind and needed no more, whichever
+   size its averages were of.
+7. The hungriest metric sets the demand, and I get it unless a bound, a window, a step limit or
    missing data holds it back, or the floor or a blind call's fallback is higher.
-6. Above the floor and a blind call's fallback, I never order capacity again for load that what's
+8. Above the floor and a blind call's fallback, I never order capacity again for load that what's
    still starting will cover.
-7. Whenever between two calls an unexpected change came, an average from that time never cuts me
+9. Whenever between two calls an unexpected change came, an average from that time never cuts me
    below what its load needs, and never orders a unit above the floor and a blind call's fallback
    that its load doesn't need. This has two limits: the average is taken to be of the old size or the
    new, and a loss is taken to be of the starting units first.
-8. While I have a scale-down window, I'm never scaled down below the previous call's demand, however
-   long ago that was.
-9. If my load stays low and I have all my data, the window lets go in the end, however seldom I call.
-10. While an entry is in force, I'm never told to run less than its capacity, unless my maximum or my
-    scale-up step limit prevents it.
-11. A schedule never lowers an answer or raises one above the floor, so with no entry in force a call
-    answers as it would without one.
-12. No entry comes into force after a call and before its `next_scheduled`.
-13. A blind call never leaves me below my fallback, unless my scale-up step limit prevents reaching it.
-14. With no fallback, or in a call that isn't blind, I get the answer that I would if there were no
-    such setting.
-15. The fallback isn't a demand. It changes neither `demand`, `missing` and `scheduled` nor what the
+10. A schedule only ever raises an answer to the floor, and only my maximum or my scale-up step limit
+    stops it short.
+11. No entry comes into force after a call and before its `next_scheduled`.
+12. A fallback only ever raises a blind call's answer to it, and only my scale-up step limit stops it
+    short. It isn't a demand, so it changes neither `demand`, `missing` and `scheduled` nor what the
     call adds to the windows.
-16. A program that uses the package can be released by following README.md.
-17. The scale-up window only holds me back for a call that had all its required data and needed no
-    more, whichever size its averages were of.
-18. With no scale-up window, what that window would remember changes no recommendation.
+13. A program that uses the package can be released by following README.md.
 
 ## Other rules
-- If the clamp makes the whole change, the reason is that bound, even while data is missing.
-- A blind call holds a fleet that's above the fallback, with `:missing_data`, even if every metric is
-  optional.
-- The fallback wins a tie for the reason. Unless the clamp made the whole change, a blind call that
-  ends at the fallback gives `:fallback`, and one that ends below it gives `:up_step`, even if the
-  floor or the maximum gives the same number, or the step limit is 0.
+- The fallback wins a tie for the reason, even if the floor or the maximum gives the same number, or
+  the step limit is 0.
 - If two metrics are equally hungry, the decision names the one that's listed first.
 - A demand that's exactly one window old is still within it. A window of 0 holds nothing back.
 - A window holds a change back, and never starts one.
@@ -56,15 +46,12 @@ the time between two calls, the rules on windows, starting units and averages ca
 - The first call can scale up at once, whatever the scale-up window.
 - Time in which no call is made counts towards a window, and a pause brings back only the last call's
   demand. So it doesn't bring back the current capacity that a new state counted as.
-- A clock that's set back makes no pause.
-- If a call is dated before the last one, the clock was set back, and whatever was remembered from
-  after that call's time counts as happening then. An average that's dated no later than that could be
-  of any size that the fleet has had from its date until just after that call, so it only asks for what
-  would be right for them all. This only holds if the clock went back by more than the time between
-  the two calls. After a smaller change, an average's date is believed, and it can undo a cut.
+- If a call is dated before the last one, the clock was set back. That makes no pause, and whatever
+  was remembered from after that call's time counts as happening then. An average that's dated no
+  later than that could be of any size that the fleet has had from its date until just after that
+  call, so it only asks for what would be right for them all.
 - A state may be used with a different policy. A longer window, `max_age` or `startup_delay` doesn't
   bring back what was forgotten, and nor does a clock that's set back.
-- When a fleet shrinks, the units that are still starting are taken to go first.
 - An average counts as being over at least one unit, so one above 0 starts an empty fleet.
 - An average from within `max_clock_skew` after a change may be from before it, so it only asks for
   what would be right either way.
