@@ -1,19 +1,12 @@
 // A demand that may have been too low mustn't hold back a later rise.
 import autoscale { Amount, Metric, Settings }
-import ./helpers { Caller, Signal, answer, measured }
+import ./helpers { Caller, Signal, answer, by_cpu, by_requests, measured, optional_queue }
 
-fn by_cpu() -> Settings<Signal> {
-  Settings {
-    min: 1,
-    max: 100,
-    metrics: [Metric { key: :cpu, target: :average(60) }],
-    up_window: 10m,
-  }
-}
+fn slow_to_rise() -> Settings<Signal> { Settings { ..by_cpu(), up_window: 10m } }
 
 // 30 of 80 servers are lost, and the next call has an average that may be from before that.
 fn after_loss(percent: Amount) -> Caller {
-  var caller = Caller.new(by_cpu(), 80)
+  var caller = Caller.new(slow_to_rise(), 80)
   expect caller.ask(0s, [measured(:cpu, 60)]).capacity == 80
 
   caller.capacity = 50
@@ -44,7 +37,7 @@ test "an average from while units start doesn't delay the next rise" {
 
 test "nor does one that isn't the hungriest metric" {
   total = Metric<Signal> { key: :requests, target: :per_unit(100), is_required: false }
-  var caller = Caller.new(Settings { ..by_cpu(), metrics: [total] + by_cpu().metrics }, 80)
+  var caller = Caller.new(Settings { ..slow_to_rise(), metrics: [total] + by_cpu().metrics }, 80)
   _ = caller.sees_cpu(0m, 60)
 
   caller.capacity = 50
@@ -55,9 +48,7 @@ test "nor does one that isn't the hungriest metric" {
 
 // 5 units, with a required total and an optional queue.
 fn with_optional_queue() -> Caller {
-  total = Metric<Signal> { key: :requests, target: :per_unit(100) }
-  queue = Metric<Signal> { key: :queue, target: :per_unit(10), is_required: false }
-  Caller.new(Settings { ..by_cpu(), metrics: [total, queue] }, 5)
+  Caller.new(Settings { ..slow_to_rise(), metrics: by_requests().metrics + [optional_queue()] }, 5)
 }
 
 test "a blind call's partial demand doesn't delay a rise, whether or not the data is back" {

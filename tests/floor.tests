@@ -1,6 +1,6 @@
 // How the schedule's floor meets the other rules.
-import autoscale { Amount, Entry, Metric, Reason, Scheduled, Settings }
-import ./helpers { Caller, Signal, answer, day, older_state, once, utc, with_schedule }
+import autoscale { Amount, Entry, Reason, Scheduled, Settings }
+import ./helpers { Caller, Signal, answer, by_cpu, day, older_state, once, utc, with_schedule }
 
 fn shop() -> Settings<Signal> { with_schedule([day()]) }
 
@@ -144,8 +144,7 @@ test "an entry below the minimum is named, and changes nothing" {
 }
 
 test "an average allows for scheduled units while they start" {
-  var caller =
-    Caller.new(Settings { ..shop(), metrics: [Metric { key: :cpu, target: :average(60) }] }, 5)
+  var caller = Caller.new(Settings { ..shop(), metrics: by_cpu().metrics }, 5)
   expect caller.at(utc("08:56"), 60).capacity == 5
   expect answer(caller.at(utc("08:57"), 60)) == (80, :scheduled)
   if each(false, true) { caller.restart() }

@@ -23,6 +23,26 @@ pub fn with_queue() -> Settings<Signal> {
   Settings { ..plain(), metrics: plain().metrics + [Metric { key: :queue, target: :per_unit(5) }] }
 }
 
+// From 1 to 100 servers, which each take 100 requests a second. The rest are the defaults.
+pub fn by_requests() -> Settings<Signal> {
+  Settings { min: 1, max: 100, metrics: [Metric { key: :requests, target: :per_unit(100) }] }
+}
+
+// The same, but the servers should be 60% busy.
+pub fn by_cpu() -> Settings<Signal> {
+  Settings { ..by_requests(), metrics: [Metric { key: :cpu, target: :average(60) }] }
+}
+
+// Like `plain`, but for servers that should be 60% busy, and take 3 minutes to start.
+pub fn slow_to_start() -> Settings<Signal> {
+  Settings { ..plain(), metrics: by_cpu().metrics, startup_delay: 3m, max_clock_skew: 0s }
+}
+
+// A queue that isn't waited for, of which each server takes 10 jobs.
+pub fn optional_queue() -> Metric<Signal> {
+  Metric { key: :queue, target: :per_unit(10), is_required: false }
+}
+
 pub const noon = Moment.from_seconds(1_800_014_400)
 
 pub fn measured(key: Signal, value: Amount, after: Duration = 0s) -> Measurement<Signal> {
@@ -104,16 +124,9 @@ pub fn day() -> Entry {
   Entry { name: "day", capacity: 80, when: :weekly(opening) }
 }
 
-// From 1 to 100 servers, which each take 100 requests a second, and 3 minutes to start.
+// Adds a schedule to `by_requests`, for servers that take 3 minutes to start and can go at once.
 pub fn with_schedule(schedule: List<Entry>) -> Settings<Signal> {
-  Settings {
-    min: 1,
-    max: 100,
-    metrics: [Metric { key: :requests, target: :per_unit(100) }],
-    startup_delay: 3m,
-    down_window: 0s,
-    schedule,
-  }
+  Settings { ..by_requests(), startup_delay: 3m, down_window: 0s, schedule }
 }
 
 // Calls with one fresh measurement of the first metric, or with none.

@@ -1,10 +1,6 @@
 // Gaps between calls that are longer than the scale-down window.
-import autoscale { Amount, Decision, Metric, Policy, Settings }
-import ./helpers { Caller, Signal, answer, measured, older_state }
-
-fn by_requests() -> Settings<Signal> {
-  Settings { min: 1, max: 100, metrics: [Metric { key: :requests, target: :per_unit(100) }] }
-}
+import autoscale { Amount, Decision, Policy, Settings }
+import ./helpers { Caller, Signal, answer, by_requests, measured, older_state }
 
 // Makes a call, with and without a restart before it.
 fn call(edit caller: Caller, after: Duration, requests: Amount) -> Decision<Signal> {

@@ -1,15 +1,5 @@
-import autoscale { Amount, Metric, Settings }
-import ./helpers { Caller, Signal, answer, decide, measured, plain }
-
-// Servers should be 60% busy, and take three minutes to start.
-fn by_cpu() -> Settings<Signal> {
-  Settings {
-    ..plain(),
-    metrics: [Metric { key: :cpu, target: :average(60) }],
-    startup_delay: 3m,
-    max_clock_skew: 0s,
-  }
-}
+import autoscale { Amount, Settings }
+import ./helpers { Caller, answer, decide, measured, plain, slow_to_start }
 
 // Returns the recommendation, and how much was starting.
 fn at_cpu(edit caller: Caller, after: Duration, percent: Amount) -> (Int, Int) {
@@ -18,12 +8,12 @@ fn at_cpu(edit caller: Caller, after: Duration, percent: Amount) -> (Int, Int) {
 }
 
 test "an average scales the capacity in proportion" {
-  expect answer(decide(by_cpu(), 10, [measured(:cpu, 90)])) == (15, :scale_up)
-  expect answer(decide(by_cpu(), 10, [measured(:cpu, 31)])) == (6, :scale_down)
+  expect answer(decide(slow_to_start(), 10, [measured(:cpu, 90)])) == (15, :scale_up)
+  expect answer(decide(slow_to_start(), 10, [measured(:cpu, 31)])) == (6, :scale_down)
 }
 
 test "capacity that's starting isn't ordered again" {
-  var caller = Caller.new(by_cpu(), 10)
+  var caller = Caller.new(slow_to_start(), 10)
   expect at_cpu(edit caller, 0s, 90) == (15, 0)
   expect at_cpu(edit caller, 1m, 90) == (15, 5)
   expect at_cpu(edit caller, 3m - 1us, 90) == (15, 5)
@@ -31,7 +21,7 @@ test "capacity that's starting isn't ordered again" {
 }
 
 test "more load during start-up orders just the difference, which starts in its own time" {
-  var caller = Caller.new(by_cpu(), 10)
+  var caller = Caller.new(slow_to_start(), 10)
   expect at_cpu(edit caller, 0s, 90) == (15, 0)
   expect at_cpu(edit caller, 1m, 102) == (17, 5)
   expect at_cpu(edit caller, 2m, 102) == (17, 7)
@@ -46,13 +36,13 @@ test "a total counts what's starting too" {
 }
 
 test "capacity that starts early isn't taken away again" {
-  var caller = Caller.new(by_cpu(), 10)
+  var caller = Caller.new(slow_to_start(), 10)
   expect at_cpu(edit caller, 0s, 90) == (15, 0)
   expect at_cpu(edit caller, 1m, 60) == (15, 5)
 }
 
 test "an order is cut if the load goes away" {
-  var caller = Caller.new(by_cpu(), 10)
+  var caller = Caller.new(slow_to_start(), 10)
   expect at_cpu(edit caller, 0s, 90) == (15, 0)
   expect at_cpu(edit caller, 1m, 48) == (12, 5)
   expect at_cpu(edit caller, 2m, 72) == (12, 2)
@@ -60,7 +50,7 @@ test "an order is cut if the load goes away" {
 
 test "a measurement that's passed again doesn't scale again" {
   (percent, wanted) = each((Amount(90), 15), (Amount(30), 5))
-  var caller = Caller.new(Settings { ..by_cpu(), startup_delay: each(0s, 30s) }, 10)
+  var caller = Caller.new(Settings { ..slow_to_start(), startup_delay: each(0s, 30s) }, 10)
   for after in [0s, 0s, 1m, 2m] {
     expect caller.ask(after, [measured(:cpu, percent)]).capacity == wanted
   }
@@ -68,14 +58,14 @@ test "a measurement that's passed again doesn't scale again" {
 
 test "nor does one from a clock that's ahead" {
   (percent, wanted) = each((Amount(90), 15), (Amount(30), 5))
-  var caller = Caller.new(Settings { ..by_cpu(), startup_delay: 0s, max_clock_skew: 5s }, 10)
+  var caller = Caller.new(Settings { ..slow_to_start(), startup_delay: 0s, max_clock_skew: 5s }, 10)
   for after in [0s, 1s, 1m] {
     expect caller.ask(after, [measured(:cpu, percent, 5s)]).capacity == wanted
   }
 }
 
 test "a recommendation that wasn't followed isn't counted as starting" {
-  var caller = Caller.new(by_cpu(), 10)
+  var caller = Caller.new(slow_to_start(), 10)
   expect at_cpu(edit caller, 0s, 90) == (15, 0)
   caller.capacity = 10
   expect at_cpu(edit caller, 1m, 90) == (15, 0)
@@ -83,18 +73,19 @@ test "a recommendation that wasn't followed isn't counted as starting" {
 
 test "an average over more than the maximum isn't taken for a smaller load" {
   // 20 servers at 30% are 10 at 60%.
-  settings = Settings { ..by_cpu(), max: 10 }
+  settings = Settings { ..slow_to_start(), max: 10 }
   expect answer(decide(settings, 20, [measured(:cpu, 30)])) == (10, :maximum)
   expect answer(decide(settings, 20, [measured(:cpu, 24)])) == (8, :scale_down)
 }
 
 test "nor is one over less than the minimum taken for a larger load" {
   // 2 servers at 90% are 3 at 60%.
-  expect answer(decide(Settings { ..by_cpu(), min: 50 }, 2, [measured(:cpu, 90)])) == (50, :minimum)
+  expect answer(decide(Settings { ..slow_to_start(), min: 50 }, 2, [measured(:cpu, 90)]))
+    == (50, :minimum)
 }
 
 test "the units that make up the minimum have to start too" {
-  var caller = Caller.new(Settings { ..by_cpu(), min: 10 }, 2)
+  var caller = Caller.new(Settings { ..slow_to_start(), min: 10 }, 2)
   expect at_cpu(edit caller, 0s, 60) == (10, 0)
   expect at_cpu(edit caller, 1m, 90) == (10, 8)
   expect at_cpu(edit caller, 3m - 1us, 90) == (10, 8)
@@ -102,11 +93,11 @@ test "the units that make up the minimum have to start too" {
 }
 
 test "an average can start an empty fleet" {
-  expect decide(Settings { ..by_cpu(), min: 0 }, 0, [measured(:cpu, 90)]).capacity == 2
+  expect decide(Settings { ..slow_to_start(), min: 0 }, 0, [measured(:cpu, 90)]).capacity == 2
 }
 
 test "a clock that's set back neither ends a start-up nor freezes it" {
-  var caller = Caller.new(by_cpu(), 10)
+  var caller = Caller.new(slow_to_start(), 10)
   expect at_cpu(edit caller, 9000h, 90) == (15, 0)
   expect at_cpu(edit caller, 0s, 90) == (15, 5)
   expect at_cpu(edit caller, 3m - 1us, 90) == (15, 5)
@@ -115,7 +106,7 @@ test "a clock that's set back neither ends a start-up nor freezes it" {
 
 test "after the clock is set back, an average isn't taken to be of a size that the fleet has left" {
   (percent, wanted) = each((Amount(90), 15), (Amount(30), 5))
-  var caller = Caller.new(Settings { ..by_cpu(), startup_delay: 0s }, 10)
+  var caller = Caller.new(Settings { ..slow_to_start(), startup_delay: 0s }, 10)
   expect at_cpu(edit caller, 1h, percent) == (wanted, 0)
   expect at_cpu(edit caller, 1h + 1m, 60) == (wanted, 0)
 
@@ -130,7 +121,7 @@ test "after the clock is set back, an average isn't taken to be of a size that t
 
 test "nor is one from before a change taken to be of the new size" {
   (percent, wanted) = each((Amount(90), 15), (Amount(30), 5))
-  var caller = Caller.new(Settings { ..by_cpu(), startup_delay: 0s }, 10)
+  var caller = Caller.new(Settings { ..slow_to_start(), startup_delay: 0s }, 10)
   for after in [1m, 70s, 30s, 40s] {
     expect caller.ask(after, [measured(:cpu, percent)]).capacity == wanted
   }

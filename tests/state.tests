@@ -1,11 +1,11 @@
-import autoscale { Amount, Metric, Settings, State }
+import autoscale { Amount, Settings, State }
 import json
-import ./helpers { Caller, Signal, measured, plain }
+import ./helpers { Caller, Signal, by_cpu, measured, plain }
 
 fn with_history() -> Settings<Signal> {
   Settings {
     ..plain(),
-    metrics: [Metric { key: :cpu, target: :average(60) }],
+    metrics: by_cpu().metrics,
     startup_delay: 3m,
     up_window: 1m,
     down_window: 5m,

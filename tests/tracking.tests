@@ -1,5 +1,5 @@
 import autoscale { Amount, Demand, Measurement, Metric, Policy, Reason, Settings, State }
-import ./helpers { Signal, answer, decide, measured, noon, plain, under, with_queue }
+import ./helpers { Signal, decide, measured, noon, plain, under, with_queue }
 
 test "the capacity follows the load" {
   expect under(plain(), 10, 100) == (10, :on_target)

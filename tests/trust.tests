@@ -1,10 +1,6 @@
 // What the package can't check, with the answers that README.md warns of and the ways round them.
-import autoscale { Metric, Settings }
-import ./helpers { Caller, Signal, answer, measured, noon }
-
-fn by_cpu() -> Settings<Signal> {
-  Settings { min: 1, max: 100, metrics: [Metric { key: :cpu, target: :average(60) }] }
-}
+import autoscale { Settings }
+import ./helpers { Caller, answer, by_cpu, measured, noon }
 
 fn steady_at_80() -> Caller {
   var caller = Caller.new(by_cpu(), 80)
