@@ -1,7 +1,7 @@
 // Follows the recommendations with a simulated fleet, whose averages come from the servers that
 // have really started. The answers are judged by the true load, which the package never sees.
 import autoscale { Amount, Measurement, Metric, Policy, Settings, StepLimit }
-import ./helpers { Caller, Signal, measured }
+import ./helpers { Caller, Signal, measured, noon }
 
 type Seconds = Int where 0 <= it <= 4
 type Wait = Int where 1 <= it <= 4
@@ -96,7 +96,7 @@ fn Site.resize(edit self, turn: Turn, servers: Int, at: Int) {
 fn Site.measure(edit self, turn: Turn, load: Load, at: Int) {
   serving = @starts.count(start => start <= at)
   dated = at + min(turn.ahead, @setup.skew)
-  measurement = measured(:cpu, Amount(load).div(serving, :floor), dated * 1s)
+  measurement = measured(:cpu, Amount(load).div(serving, :floor), noon + dated * 1s)
   @reports.push(Report { measurement, load })
 }
 
@@ -105,7 +105,7 @@ fn Site.ask(edit self, turn: Turn) -> Load {
   @now += turn.wait
   @caller.capacity = @starts.size
   report = @reports[max(@reports.size - 1 - turn.lag, 0)]
-  decision = @caller.ask(@now * 1s, [report.measurement])
+  decision = @caller.ask(noon + @now * 1s, [report.measurement])
 
   // In every run, the scale-up window only holds the fleet back for a load that needed no more.
   if decision.reason is :up_window {
@@ -131,7 +131,7 @@ fn Site.run_blind(edit self, turn: Turn, load: Load) {
   @resize(turn, @caller.capacity, @now)
   @now += turn.wait
   @measure(turn, load, @now)
-  _ = @caller.ask(@now * 1s, [])
+  _ = @caller.ask(noon + @now * 1s, [])
 }
 
 fn Site.run_resized(edit self, turn: Turn, load: Load, outside: Outside) -> Load {

@@ -15,7 +15,7 @@ fn july_monday(clock: Str) -> Moment { utc(clock, "2027-07-19") }
 
 test "the fallback is ordered as soon as the data is stale, and its units count as starting" {
   var caller = Caller.new(with_fallback(), 5)
-  ten = july_monday("10:00") - noon
+  ten = july_monday("10:00")
   last_heard = [measured(:requests, 500, ten)]
   expect answer(caller.ask(ten, last_heard)) == (5, :on_target)
   expect answer(caller.ask(ten + 2m, last_heard)) == (5, :on_target)
@@ -24,32 +24,32 @@ test "the fallback is ordered as soon as the data is stale, and its units count 
   expect answer(stale) == (40, :fallback)
   expect stale.demand is none and stale.missing == [:requests]
 
-  waiting = caller.at(july_monday("10:03"), none)
+  waiting = caller.ask(july_monday("10:03"), [])
   expect answer(waiting) == (40, :fallback) and waiting.starting == 35
 }
 
 test "a held call counts as a demand for the units that the fallback put there" {
   var caller = Caller.new(with_fallback(), 5)
-  for clock in ["10:00", "10:01"] { expect caller.at(july_monday(clock), none).capacity == 40 }
+  for clock in ["10:00", "10:01"] { expect caller.ask(july_monday(clock), []).capacity == 40 }
   for minute in 2..=6 {
-    expect answer(caller.at(july_monday("10:00") + minute * 1m)) == (40, :down_window)
+    expect answer(caller.sees(july_monday("10:00") + minute * 1m, 500)) == (40, :down_window)
   }
 
-  expect answer(caller.at(july_monday("10:07"))) == (5, :scale_down)
+  expect answer(caller.sees(july_monday("10:07"), 500)) == (5, :scale_down)
 }
 
 test "but the fallback itself isn't a demand" {
   var caller = Caller.new(with_fallback(), 5)
-  expect caller.at(july_monday("10:00"), none).capacity == 40
-  expect answer(caller.at(july_monday(each("10:01", "11:00")))) == (5, :scale_down)
+  expect caller.ask(july_monday("10:00"), []).capacity == 40
+  expect answer(caller.sees(july_monday(each("10:01", "11:00")), 500)) == (5, :scale_down)
 }
 
 test "the step limit holds the fallback back, and the scale-up window doesn't" {
   var caller = Caller.new(Settings { ..with_fallback(), up_step: :units(15), up_window: 10m }, 5)
-  expect caller.at(july_monday("10:00")).capacity == 5
-  expect answer(caller.at(july_monday("10:01"), none)) == (20, :up_step)
-  expect answer(caller.at(july_monday("10:02"), none)) == (35, :up_step)
-  expect answer(caller.at(july_monday("10:03"), none)) == (40, :fallback)
+  expect caller.sees(july_monday("10:00"), 500).capacity == 5
+  expect answer(caller.ask(july_monday("10:01"), [])) == (20, :up_step)
+  expect answer(caller.ask(july_monday("10:02"), [])) == (35, :up_step)
+  expect answer(caller.ask(july_monday("10:03"), [])) == (40, :fallback)
 }
 
 test "a step limit of 0 is the reason for staying below it" {
@@ -88,8 +88,8 @@ test "the remaining metrics only decide if they get more than the fallback" {
 test "that goes by what the scale-up window lets them have, and not by what they ask for" {
   (earlier, expected) = each((500, (40, Reason.fallback)), (5000, (50, Reason.up_window)))
   var caller = Caller.new(Settings { ..two_metrics(), up_window: 10m }, 5)
-  _ = caller.sees(0s, Amount(earlier))
-  expect answer(caller.ask(1m, [measured(:queue, 600, 1m)])) == expected
+  _ = caller.sees(noon, Amount(earlier))
+  expect answer(caller.ask(noon + 1m, [measured(:queue, 600, noon + 1m)])) == expected
 }
 
 test "a blind call doesn't cut a fleet that's above the fallback" {
@@ -111,26 +111,26 @@ fn with_mondays(capacity: Size) -> Settings<Signal> {
 test "the schedule only decides if it gets more than the fallback" {
   floor: Size = each(30, 40, 80)
   var caller = Caller.new(with_mondays(floor), 5)
-  expect answer(caller.at(july_monday("08:56"), none)) == (40, :fallback)
+  expect answer(caller.ask(july_monday("08:56"), [])) == (40, :fallback)
 
-  opening = caller.at(july_monday("08:57"), none)
+  opening = caller.ask(july_monday("08:57"), [])
   expect answer(opening) == if floor == 80 { (80, :scheduled) } else { (40, :fallback) }
   expect opening.scheduled == Scheduled { name: "day", capacity: floor }
 }
 
 test "the step limit is the reason for stopping short, even right at the floor" {
   var caller = Caller.new(Settings { ..with_mondays(20), up_step: :units(15) }, 5)
-  expect answer(caller.at(july_monday("09:00"), none)) == (20, :up_step)
+  expect answer(caller.ask(july_monday("09:00"), [])) == (20, :up_step)
 }
 
 test "an average allows for the fallback's units while they start" {
   var caller = Caller.new(Settings { ..with_fallback(), metrics: by_cpu().metrics }, 5)
-  expect caller.at(july_monday("10:00"), none).capacity == 40
+  expect caller.ask(july_monday("10:00"), []).capacity == 40
   if each(false, true) { caller.restart() }
 
-  waiting = caller.at(july_monday("10:02"), 100)
+  waiting = caller.sees(july_monday("10:02"), 100)
   expect answer(waiting) == (40, :on_target) and waiting.starting == 35
-  expect answer(caller.at(july_monday("10:04"), 72)) == (48, :scale_up)
+  expect answer(caller.sees(july_monday("10:04"), 72)) == (48, :scale_up)
 }
 
 test "there's no fallback unless one is given" {
@@ -141,6 +141,6 @@ test "there's no fallback unless one is given" {
 test "a state that was saved before there were fallbacks works with one" {
   var caller = Caller.new(Settings { ..with_fallback(), fallback: 60 }, 50)
   caller.state = older_state()
-  expect answer(caller.ask(1m, [])) == (60, :fallback)
-  expect caller.sees(2m, 500) == (50, :down_window)
+  expect answer(caller.ask(noon + 1m, [])) == (60, :fallback)
+  expect answer(caller.sees(noon + 2m, 500)) == (50, :down_window)
 }

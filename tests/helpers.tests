@@ -45,10 +45,11 @@ pub fn optional_queue() -> Metric<Signal> {
 
 pub const noon = Moment.from_seconds(1_800_014_400)
 
-pub fn measured(key: Signal, value: Amount, after: Duration = 0s) -> Measurement<Signal> {
-  Measurement { key, value, at: noon + after }
+pub fn measured(key: Signal, value: Amount, at: Moment = noon) -> Measurement<Signal> {
+  Measurement { key, value, at }
 }
 
+// A first call, at noon.
 pub fn decide(
   settings: Settings<Signal>,
   current: Int,
@@ -59,35 +60,42 @@ pub fn decide(
 
 pub fn answer(decision: Decision<Signal>) -> (Int, Reason) { (decision.capacity, decision.reason) }
 
+// The recommendation, and how much was starting.
+pub fn order(decision: Decision<Signal>) -> (Int, Int) { (decision.capacity, decision.starting) }
+
 // The answer to one fresh measurement of the requests.
 pub fn under(settings: Settings<Signal>, current: Int, requests: Amount) -> (Int, Reason) {
   answer(decide(settings, current, [measured(:requests, requests)]))
 }
 
-// A caller that follows every recommendation at once.
-pub data Caller { policy: Policy<Signal>, capacity: Int, state: State }
+// A caller that follows every recommendation at once. To resize its fleet, set `capacity`.
+pub data Caller { policy: Policy<Signal>, capacity: Int, state: State, may_restart: Bool = false }
 
 pub fn Caller.new(settings: Settings<Signal>, capacity: Int) -> Caller {
   Caller { policy: Policy.new(settings), capacity, state: State.new() }
 }
 
-pub fn Caller.ask(
-  edit self,
-  after: Duration,
-  measurements: [Measurement<Signal>],
-) -> Decision<Signal> {
-  decision = @policy.decide(@state, measurements, @capacity, noon + after)
+// This one tries each call both with and without a restart before it.
+pub fn Caller.restarting(settings: Settings<Signal>, capacity: Int) -> Caller {
+  Caller { ..Caller.new(settings, capacity), may_restart: true }
+}
+
+pub fn Caller.ask(edit self, now: Moment, measurements: [Measurement<Signal>]) -> Decision<Signal> {
+  if @may_restart and each(false, true) { @restart() }
+  decision = @policy.decide(@state, measurements, @capacity, now)
   @state = decision.state
   @capacity = decision.capacity
   decision
 }
 
-pub fn Caller.sees(edit self, after: Duration, requests: Amount) -> (Int, Reason) {
-  answer(@ask(after, [measured(:requests, requests, after)]))
-}
-
-pub fn Caller.sees_cpu(edit self, after: Duration, percent: Amount) -> (Int, Reason) {
-  answer(@ask(after, [measured(:cpu, percent, after)]))
+// Asks with one measurement of the first metric, which is fresh unless it's given a date.
+pub fn Caller.sees(
+  edit self,
+  now: Moment,
+  load: Amount,
+  dated: Moment? = none,
+) -> Decision<Signal> {
+  @ask(now, [measured(@policy.settings.metrics[0].key, load, dated else now)])
 }
 
 // Saves the state and loads it again, as a program that exits between calls does.
@@ -127,10 +135,4 @@ pub fn day() -> Entry {
 // Adds a schedule to `by_requests`, for servers that take 3 minutes to start and can go at once.
 pub fn with_schedule(schedule: List<Entry>) -> Settings<Signal> {
   Settings { ..by_requests(), startup_delay: 3m, down_window: 0s, schedule }
-}
-
-// Calls with one fresh measurement of the first metric, or with none.
-pub fn Caller.at(edit self, now: Moment, load: Amount? = 500) -> Decision<Signal> {
-  value = load else return @ask(now - noon, [])
-  @ask(now - noon, [measured(@policy.settings.metrics[0].key, value, now - noon)])
 }

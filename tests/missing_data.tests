@@ -1,5 +1,5 @@
 import autoscale { Metric, Settings }
-import ./helpers { Signal, answer, decide, measured, plain, with_queue }
+import ./helpers { Signal, answer, decide, measured, noon, plain, with_queue }
 
 test "capacity doesn't fall while a required metric is missing" {
   decision = decide(with_queue(), 10, [measured(:requests, each(0, 30, 100))])
@@ -14,19 +14,22 @@ test "capacity still rises while a required metric is missing" {
 }
 
 test "a measurement is stale once it's older than max_age" {
-  expect answer(decide(plain(), 10, [measured(:requests, 30, -2m)])) == (3, :scale_down)
-  stale = measured(:requests, each(30, 300), -2m - 1us)
+  expect answer(decide(plain(), 10, [measured(:requests, 30, noon - 2m)])) == (3, :scale_down)
+  stale = measured(:requests, each(30, 300), noon - 2m - 1us)
   expect answer(decide(plain(), 10, [stale])) == (10, :missing_data)
 }
 
 test "a measurement may be ahead of the clock by the allowed skew" {
-  expect answer(decide(plain(), 10, [measured(:requests, 30, 5s)])) == (3, :scale_down)
-  expect answer(decide(plain(), 10, [measured(:requests, 30, 5s + 1us)])) == (10, :missing_data)
+  expect answer(decide(plain(), 10, [measured(:requests, 30, noon + 5s)])) == (3, :scale_down)
+  expect answer(decide(plain(), 10, [measured(:requests, 30, noon + 5s + 1us)]))
+    == (10, :missing_data)
 }
 
 test "a measurement from the far future doesn't hide a real one" {
-  expect decide(plain(), 10, [measured(:requests, 0, 9000h), measured(:requests, 300)]).capacity
-    == 30
+  expect decide(plain(), 10, [
+    measured(:requests, 0, noon + 9000h),
+    measured(:requests, 300),
+  ]).capacity == 30
 }
 
 test "a negative value isn't taken for an idle fleet" {

@@ -361,8 +361,8 @@ fn Pair.compare(edit self, call: Call) {
   expected = @model.decide(readings, @caller.capacity, now)
 
   decision = @caller.ask(
-    now * 1s,
-    readings.map(it => measured(it.key, Amount(it.value), (now - it.age) * 1s)),
+    noon + now * 1s,
+    readings.map(it => measured(it.key, Amount(it.value), noon + (now - it.age) * 1s)),
   )
   expect expected == Outcome {
     capacity: decision.capacity,

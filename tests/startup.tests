@@ -1,11 +1,5 @@
 import autoscale { Amount, Settings }
-import ./helpers { Caller, answer, decide, measured, plain, slow_to_start }
-
-// Returns the recommendation, and how much was starting.
-fn at_cpu(edit caller: Caller, after: Duration, percent: Amount) -> (Int, Int) {
-  decision = caller.ask(after, [measured(:cpu, percent, after)])
-  (decision.capacity, decision.starting)
-}
+import ./helpers { Caller, answer, decide, measured, noon, order, plain, slow_to_start }
 
 test "an average scales the capacity in proportion" {
   expect answer(decide(slow_to_start(), 10, [measured(:cpu, 90)])) == (15, :scale_up)
@@ -14,45 +8,45 @@ test "an average scales the capacity in proportion" {
 
 test "capacity that's starting isn't ordered again" {
   var caller = Caller.new(slow_to_start(), 10)
-  expect at_cpu(edit caller, 0s, 90) == (15, 0)
-  expect at_cpu(edit caller, 1m, 90) == (15, 5)
-  expect at_cpu(edit caller, 3m - 1us, 90) == (15, 5)
-  expect at_cpu(edit caller, 3m, 90) == (23, 0)
+  expect order(caller.sees(noon, 90)) == (15, 0)
+  expect order(caller.sees(noon + 1m, 90)) == (15, 5)
+  expect order(caller.sees(noon + 3m - 1us, 90)) == (15, 5)
+  expect order(caller.sees(noon + 3m, 90)) == (23, 0)
 }
 
 test "more load during start-up orders just the difference, which starts in its own time" {
   var caller = Caller.new(slow_to_start(), 10)
-  expect at_cpu(edit caller, 0s, 90) == (15, 0)
-  expect at_cpu(edit caller, 1m, 102) == (17, 5)
-  expect at_cpu(edit caller, 2m, 102) == (17, 7)
-  expect at_cpu(edit caller, 3m, 68) == (17, 2)
-  expect at_cpu(edit caller, 4m, 60) == (17, 0)
+  expect order(caller.sees(noon, 90)) == (15, 0)
+  expect order(caller.sees(noon + 1m, 102)) == (17, 5)
+  expect order(caller.sees(noon + 2m, 102)) == (17, 7)
+  expect order(caller.sees(noon + 3m, 68)) == (17, 2)
+  expect order(caller.sees(noon + 4m, 60)) == (17, 0)
 }
 
 test "a total counts what's starting too" {
   var caller = Caller.new(Settings { ..plain(), startup_delay: 3m }, 10)
-  expect caller.sees(0s, 150) == (15, :scale_up)
-  expect caller.sees(1m, 150) == (15, :on_target)
+  expect answer(caller.sees(noon, 150)) == (15, :scale_up)
+  expect answer(caller.sees(noon + 1m, 150)) == (15, :on_target)
 }
 
 test "capacity that starts early isn't taken away again" {
   var caller = Caller.new(slow_to_start(), 10)
-  expect at_cpu(edit caller, 0s, 90) == (15, 0)
-  expect at_cpu(edit caller, 1m, 60) == (15, 5)
+  expect order(caller.sees(noon, 90)) == (15, 0)
+  expect order(caller.sees(noon + 1m, 60)) == (15, 5)
 }
 
 test "an order is cut if the load goes away" {
   var caller = Caller.new(slow_to_start(), 10)
-  expect at_cpu(edit caller, 0s, 90) == (15, 0)
-  expect at_cpu(edit caller, 1m, 48) == (12, 5)
-  expect at_cpu(edit caller, 2m, 72) == (12, 2)
+  expect order(caller.sees(noon, 90)) == (15, 0)
+  expect order(caller.sees(noon + 1m, 48)) == (12, 5)
+  expect order(caller.sees(noon + 2m, 72)) == (12, 2)
 }
 
 test "a measurement that's passed again doesn't scale again" {
   (percent, wanted) = each((Amount(90), 15), (Amount(30), 5))
   var caller = Caller.new(Settings { ..slow_to_start(), startup_delay: each(0s, 30s) }, 10)
   for after in [0s, 0s, 1m, 2m] {
-    expect caller.ask(after, [measured(:cpu, percent)]).capacity == wanted
+    expect caller.sees(noon + after, percent, dated: noon).capacity == wanted
   }
 }
 
@@ -60,15 +54,15 @@ test "nor does one from a clock that's ahead" {
   (percent, wanted) = each((Amount(90), 15), (Amount(30), 5))
   var caller = Caller.new(Settings { ..slow_to_start(), startup_delay: 0s, max_clock_skew: 5s }, 10)
   for after in [0s, 1s, 1m] {
-    expect caller.ask(after, [measured(:cpu, percent, 5s)]).capacity == wanted
+    expect caller.sees(noon + after, percent, dated: noon + 5s).capacity == wanted
   }
 }
 
 test "a recommendation that wasn't followed isn't counted as starting" {
   var caller = Caller.new(slow_to_start(), 10)
-  expect at_cpu(edit caller, 0s, 90) == (15, 0)
+  expect order(caller.sees(noon, 90)) == (15, 0)
   caller.capacity = 10
-  expect at_cpu(edit caller, 1m, 90) == (15, 0)
+  expect order(caller.sees(noon + 1m, 90)) == (15, 0)
 }
 
 test "an average over more than the maximum isn't taken for a smaller load" {
@@ -86,10 +80,10 @@ test "nor is one over less than the minimum taken for a larger load" {
 
 test "the units that make up the minimum have to start too" {
   var caller = Caller.new(Settings { ..slow_to_start(), min: 10 }, 2)
-  expect at_cpu(edit caller, 0s, 60) == (10, 0)
-  expect at_cpu(edit caller, 1m, 90) == (10, 8)
-  expect at_cpu(edit caller, 3m - 1us, 90) == (10, 8)
-  expect at_cpu(edit caller, 3m, 90) == (15, 0)
+  expect order(caller.sees(noon, 60)) == (10, 0)
+  expect order(caller.sees(noon + 1m, 90)) == (10, 8)
+  expect order(caller.sees(noon + 3m - 1us, 90)) == (10, 8)
+  expect order(caller.sees(noon + 3m, 90)) == (15, 0)
 }
 
 test "an average can start an empty fleet" {
@@ -98,31 +92,31 @@ test "an average can start an empty fleet" {
 
 test "a clock that's set back neither ends a start-up nor freezes it" {
   var caller = Caller.new(slow_to_start(), 10)
-  expect at_cpu(edit caller, 9000h, 90) == (15, 0)
-  expect at_cpu(edit caller, 0s, 90) == (15, 5)
-  expect at_cpu(edit caller, 3m - 1us, 90) == (15, 5)
-  expect at_cpu(edit caller, 3m, 90) == (23, 0)
+  expect order(caller.sees(noon + 9000h, 90)) == (15, 0)
+  expect order(caller.sees(noon, 90)) == (15, 5)
+  expect order(caller.sees(noon + 3m - 1us, 90)) == (15, 5)
+  expect order(caller.sees(noon + 3m, 90)) == (23, 0)
 }
 
 test "after the clock is set back, an average isn't taken to be of a size that the fleet has left" {
   (percent, wanted) = each((Amount(90), 15), (Amount(30), 5))
   var caller = Caller.new(Settings { ..slow_to_start(), startup_delay: 0s }, 10)
-  expect at_cpu(edit caller, 1h, percent) == (wanted, 0)
-  expect at_cpu(edit caller, 1h + 1m, 60) == (wanted, 0)
+  expect order(caller.sees(noon + 1h, percent)) == (wanted, 0)
+  expect order(caller.sees(noon + 1h + 1m, 60)) == (wanted, 0)
 
   // The fleet is on target. The same measurement is passed until it's stale.
   taken = each(0s, -30s)
   for after in [0s, 1s, 1m] {
-    expect caller.ask(after, [measured(:cpu, 60, taken)]).capacity == wanted
+    expect caller.sees(noon + after, 60, dated: noon + taken).capacity == wanted
   }
 
-  expect at_cpu(edit caller, 2m, 120) == (wanted * 2, 0)
+  expect order(caller.sees(noon + 2m, 120)) == (wanted * 2, 0)
 }
 
 test "nor is one from before a change taken to be of the new size" {
   (percent, wanted) = each((Amount(90), 15), (Amount(30), 5))
   var caller = Caller.new(Settings { ..slow_to_start(), startup_delay: 0s }, 10)
   for after in [1m, 70s, 30s, 40s] {
-    expect caller.ask(after, [measured(:cpu, percent)]).capacity == wanted
+    expect caller.sees(noon + after, percent, dated: noon).capacity == wanted
   }
 }

@@ -1,6 +1,6 @@
 import autoscale { Amount, Settings, State }
 import json
-import ./helpers { Caller, Signal, by_cpu, measured, plain }
+import ./helpers { Caller, Signal, by_cpu, noon, plain }
 
 fn with_history() -> Settings<Signal> {
   Settings {
@@ -13,14 +13,13 @@ fn with_history() -> Settings<Signal> {
 }
 
 test "a state that's saved between calls gives the same answers" (calls: List<(u32, u8)>) {
-  var kept = Caller.new(with_history(), 10), saved = Caller.new(with_history(), 10), after = 0s
+  var kept = Caller.new(with_history(), 10), saved = Caller.new(with_history(), 10), now = noon
   for (wait, percent) in calls {
-    after += wait * 1us
+    now += wait * 1us
     saved.state = json.decode<State>(json.encode(saved.state))
     expect json.encode(saved.state) == json.encode(kept.state)
 
-    measurements = [measured(:cpu, Amount(percent), after)]
-    expect saved.ask(after, measurements).capacity == kept.ask(after, measurements).capacity
+    expect saved.sees(now, Amount(percent)).capacity == kept.sees(now, Amount(percent)).capacity
   }
 }
 
@@ -31,14 +30,14 @@ test "a saved state keeps its format" {
     + `"recommended":15}`
 
   var caller = Caller.new(with_history(), 10)
-  _ = caller.ask(1us, [measured(:cpu, 90)])
+  _ = caller.sees(noon + 1us, 90, dated: noon)
   expect json.encode(caller.state) == text
 }
 
 test "a saved state says when the clock was set back" {
   var caller = Caller.new(with_history(), 10)
-  _ = caller.ask(1h, [])
-  _ = caller.ask(0s, [])
+  _ = caller.ask(noon + 1h, [])
+  _ = caller.ask(noon, [])
   text = json.encode(caller.state)
   expect text.ends_with(
     `"capacity":10}],"resizes":[],"set_back_to":"2027-01-15T12:00:00.000Z"},"recommended":10}`
@@ -48,15 +47,15 @@ test "a saved state says when the clock was set back" {
 
 test "it says when an unexpected change may have come, for as long as that matters" {
   var caller = Caller.new(with_history(), 10)
-  _ = caller.ask(0s, [])
+  _ = caller.ask(noon, [])
   caller.capacity = 20
-  _ = caller.ask(1m, [])
+  _ = caller.ask(noon + 1m, [])
   expect json.encode(caller.state).contains(
     `"resizes":[{"earliest":"2027-01-15T12:00:00.000001Z","latest":"2027-01-15T12:00:59.999999Z",`
       + `"seen":"2027-01-15T12:01:00.000Z","smaller":10,"larger":20}]`
   )
 
-  _ = caller.ask(7m, [])
+  _ = caller.ask(noon + 7m, [])
   expect json.encode(caller.state).contains(`"resizes":[]`)
 }
 
@@ -74,7 +73,7 @@ test "so is one whose fleet sizes are out of order" {
 test "the state doesn't grow with time" {
   var caller = Caller.new(with_history(), 10)
   for minute in 0..2000 {
-    _ = caller.ask(minute * 1m, [measured(:cpu, Amount(minute * 7 % 110), minute * 1m)])
+    _ = caller.sees(noon + minute * 1m, Amount(minute * 7 % 110))
     expect json.encode(caller.state).size < 1000
   }
 }
@@ -89,8 +88,8 @@ test "a steady load adds nothing to the state, however often it's seen" {
   (measures, wait) = each((true, 1s), (true, 0s), (true, -1s), (false, 1s))
   var caller = Caller.new(with_history(), 10)
   for call in 0..100 {
-    after = wait * call
-    _ = caller.ask(after, if measures { [measured(:cpu, 60, after)] } else { [] })
+    now = noon + wait * call
+    _ = if measures { caller.sees(now, 60) } else { caller.ask(now, []) }
 
     // It holds a peak and the fleet's size, and a trough if there was data.
     expect entries(caller.state) == if measures { 3 } else { 2 }
@@ -101,7 +100,7 @@ test "once a burst is over, the state is as small as it was before" {
   var caller = Caller.new(with_history(), 10)
   for second in 0..1000 {
     percent = if second < 200 { 300 - second } else { 60 }
-    _ = caller.ask(second * 1s, [measured(:cpu, Amount(percent), second * 1s)])
+    _ = caller.sees(noon + second * 1s, Amount(percent))
   }
 
   expect entries(caller.state) == 3

@@ -35,7 +35,7 @@ test "a tie goes to the metric that's listed first" {
 }
 
 test "the newest measurement counts, and in a tie the highest, in any order" {
-  all = [measured(:requests, 900, -1s), measured(:requests, 50), measured(:requests, 70)]
+  all = [measured(:requests, 900, noon - 1s), measured(:requests, 50), measured(:requests, 70)]
   expect decide(plain(), 10, all).capacity == 7
   expect decide(plain(), 10, all.reversed()).capacity == 7
 }

@@ -5,7 +5,7 @@ import ./helpers { Caller, Signal, date_of, hours, utc, with_schedule }
 fn decide_at(weekly: Weekly, now: Moment, lead: Duration = 0s) -> Decision<Signal> {
   entry = Entry { name: "shift", capacity: 20, when: :weekly(weekly), lead }
   var caller = Caller.new(with_schedule([entry]), 5)
-  caller.at(now)
+  caller.sees(now, 500)
 }
 
 test "each weekday starts on its own day, and no other" {

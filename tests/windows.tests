@@ -1,5 +1,5 @@
 import autoscale { Policy, Settings }
-import ./helpers { Caller, answer, plain }
+import ./helpers { Caller, answer, noon, plain }
 
 fn slow_to_fall(capacity: Int) -> Caller {
   Caller.new(Settings { ..plain(), down_window: 5m }, capacity)
@@ -11,77 +11,77 @@ fn slow_to_rise(capacity: Int) -> Caller {
 
 test "capacity falls only as each peak leaves the window" {
   var caller = slow_to_fall(10)
-  expect caller.sees(0s, 300) == (30, :scale_up)
-  expect caller.sees(1m, 200) == (30, :down_window)
-  expect caller.sees(5m, 50) == (30, :down_window)
-  expect caller.sees(5m + 1us, 50) == (20, :down_window)
-  expect caller.sees(7m, 50) == (5, :scale_down)
+  expect answer(caller.sees(noon, 300)) == (30, :scale_up)
+  expect answer(caller.sees(noon + 1m, 200)) == (30, :down_window)
+  expect answer(caller.sees(noon + 5m, 50)) == (30, :down_window)
+  expect answer(caller.sees(noon + 5m + 1us, 50)) == (20, :down_window)
+  expect answer(caller.sees(noon + 7m, 50)) == (5, :scale_down)
 }
 
 test "a peak that was never reached stops a fall, but doesn't cause a rise" {
   var caller = Caller.new(Settings { ..plain(), down_window: 5m, up_step: :units(2) }, 10)
-  expect caller.sees(0s, 900) == (12, :up_step)
-  expect caller.sees(1m, 50) == (12, :down_window)
+  expect answer(caller.sees(noon, 900)) == (12, :up_step)
+  expect answer(caller.sees(noon + 1m, 50)) == (12, :down_window)
 }
 
 test "a rise has to last for the scale-up window" {
   var caller = slow_to_rise(10)
-  expect caller.sees(0s, 100) == (10, :on_target)
-  expect caller.sees(1m, 200) == (10, :up_window)
-  expect caller.sees(2m, 500) == (10, :up_window)
-  expect caller.sees(3m, 500) == (20, :up_window)
-  expect caller.sees(4m, 500) == (50, :scale_up)
+  expect answer(caller.sees(noon, 100)) == (10, :on_target)
+  expect answer(caller.sees(noon + 1m, 200)) == (10, :up_window)
+  expect answer(caller.sees(noon + 2m, 500)) == (10, :up_window)
+  expect answer(caller.sees(noon + 3m, 500)) == (20, :up_window)
+  expect answer(caller.sees(noon + 4m, 500)) == (50, :scale_up)
 }
 
 test "a trough stops a rise, but doesn't cause a fall" {
   var caller = Caller.new(Settings { ..plain(), up_window: 2m, down_window: 5m }, 10)
-  expect caller.sees(0s, 30) == (10, :down_window)
-  expect caller.sees(1m, 500) == (10, :up_window)
+  expect answer(caller.sees(noon, 30)) == (10, :down_window)
+  expect answer(caller.sees(noon + 1m, 500)) == (10, :up_window)
 }
 
 test "a new state waits a whole window before it scales down" {
   var caller = slow_to_fall(10)
-  expect caller.sees(0s, 30) == (10, :down_window)
-  expect caller.sees(5m, 30) == (10, :down_window)
-  expect caller.sees(6m, 30) == (3, :scale_down)
+  expect answer(caller.sees(noon, 30)) == (10, :down_window)
+  expect answer(caller.sees(noon + 5m, 30)) == (10, :down_window)
+  expect answer(caller.sees(noon + 6m, 30)) == (3, :scale_down)
 }
 
 test "after an outage, one low measurement doesn't scale down" {
   var caller = slow_to_fall(10)
   for minute in 0..=60 {
-    expect answer(caller.ask(minute * 1m, [])) == (10, :missing_data)
+    expect answer(caller.ask(noon + minute * 1m, [])) == (10, :missing_data)
   }
 
-  expect caller.sees(61m, 0) == (10, :down_window)
-  expect caller.sees(66m, 30) == (3, :scale_down)
+  expect answer(caller.sees(noon + 61m, 0)) == (10, :down_window)
+  expect answer(caller.sees(noon + 66m, 30)) == (3, :scale_down)
 }
 
 test "lost measurements don't delay a rise" {
   var caller = slow_to_rise(10)
-  _ = caller.sees(0s, 100)
-  _ = caller.sees(1m, 500)
-  _ = caller.ask(2m, [])
-  expect caller.sees(3m, 500) == (50, :scale_up)
+  _ = caller.sees(noon, 100)
+  _ = caller.sees(noon + 1m, 500)
+  _ = caller.ask(noon + 2m, [])
+  expect answer(caller.sees(noon + 3m, 500)) == (50, :scale_up)
 }
 
 test "a clock that's set back neither ends a window nor freezes it" {
   var caller = slow_to_fall(10)
-  expect caller.sees(9000h, 300) == (30, :scale_up)
-  expect caller.sees(0s, 50) == (30, :down_window)
-  expect caller.sees(5m, 50) == (30, :down_window)
-  expect caller.sees(6m, 50) == (5, :scale_down)
+  expect answer(caller.sees(noon + 9000h, 300)) == (30, :scale_up)
+  expect answer(caller.sees(noon, 50)) == (30, :down_window)
+  expect answer(caller.sees(noon + 5m, 50)) == (30, :down_window)
+  expect answer(caller.sees(noon + 6m, 50)) == (5, :scale_down)
 }
 
 test "windows of zero hold nothing back, even within one moment" {
   var caller = Caller.new(plain(), 10)
-  expect caller.sees(0s, 30) == (3, :scale_down)
-  expect caller.sees(0s, 300) == (30, :scale_up)
-  expect caller.sees(0s, 30) == (3, :scale_down)
+  expect answer(caller.sees(noon, 30)) == (3, :scale_down)
+  expect answer(caller.sees(noon, 300)) == (30, :scale_up)
+  expect answer(caller.sees(noon, 30)) == (3, :scale_down)
 }
 
 test "a lower maximum overrides a remembered peak" {
   var caller = slow_to_fall(10)
-  _ = caller.sees(0s, 900)
+  _ = caller.sees(noon, 900)
   caller.policy = Policy.new(Settings { ..caller.policy.settings, max: 20 })
-  expect caller.sees(1m, 50) == (20, :maximum)
+  expect answer(caller.sees(noon + 1m, 50)) == (20, :maximum)
 }

@@ -11,12 +11,12 @@ fn shift_in(time_zone: Str, weekly: Weekly) -> Settings<Signal> {
 
 fn is_in_force(settings: Settings<Signal>, now: Moment) -> Bool {
   var caller = Caller.new(settings, 5)
-  caller.at(now).capacity == 20
+  caller.sees(now, 500).capacity == 20
 }
 
 fn expect_in_force(settings: Settings<Signal>, from: Moment, until: Moment) {
   var caller = Caller.new(settings, 5)
-  expect caller.at(from - 24h).next_scheduled == from
+  expect caller.sees(from - 24h, 500).next_scheduled == from
   expect not is_in_force(settings, from - 1us)
   for minute in 0..(until - from) / 1m { expect is_in_force(settings, from + minute * 1m) }
   expect is_in_force(settings, until - 1us)
@@ -25,9 +25,9 @@ fn expect_in_force(settings: Settings<Signal>, from: Moment, until: Moment) {
 
 test "opening hours are local" {
   var caller = Caller.new(Settings { ..with_schedule([day()]), time_zone: "America/New_York" }, 5)
-  expect caller.at(utc("21:59", "2027-03-12")).capacity == 80
+  expect caller.sees(utc("21:59", "2027-03-12"), 500).capacity == 80
 
-  closing = caller.at(utc("22:00", "2027-03-12"))
+  closing = caller.sees(utc("22:00", "2027-03-12"), 500)
   expect closing.capacity == 5 and closing.next_scheduled == utc("12:57", "2027-03-15")
 }
 
@@ -50,8 +50,8 @@ test "if they skip both, the entry is in force just while its units start" {
 test "that start counts even if nothing takes time to start" {
   settings = shift_in("America/New_York", hours([:sunday], "02:15", "02:45"))
   var caller = Caller.new(Settings { ..settings, startup_delay: 0s }, 5)
-  expect caller.at(utc("06:00", "2027-03-14")).next_scheduled == utc("07:00", "2027-03-14")
-  expect caller.at(utc("07:00", "2027-03-14")).scheduled is none
+  expect caller.sees(utc("06:00", "2027-03-14"), 500).next_scheduled == utc("07:00", "2027-03-14")
+  expect caller.sees(utc("07:00", "2027-03-14"), 500).scheduled is none
 }
 
 test "a time that comes twice is the first for a start, and the second for an end" {
