@@ -172,7 +172,7 @@ test "under a changing load, no change goes past what the reported load needs" (
   }
 }
 
-test "nor does one if the bounds move, and leave the fleet outside them" (
+test "no change overshoots if the bounds move, and leave the fleet outside them" (
   setup: Setup,
   turns: List<(Turn, Load, Servers, Servers)>,
 ) {
@@ -188,7 +188,7 @@ test "nor does one if the bounds move, and leave the fleet outside them" (
   }
 }
 
-test "nor does one if somebody else resizes the fleet, at any moment between two calls" (
+test "no change overshoots if somebody else resizes the fleet, at any moment between two calls" (
   setup: Setup,
   first: (Turn, Load),
   turns: List<(Turn, Load, Outside?)>,
@@ -207,7 +207,7 @@ test "nor does one if somebody else resizes the fleet, at any moment between two
   }
 }
 
-test "nor does one after an outage, while the fallback's units start" (
+test "no change overshoots after an outage, while the fallback's units start" (
   setup: Setup,
   fallback: Servers,
   turns: List<(Turn, Load, Bool)>,

@@ -21,7 +21,7 @@ test "after a loss, an old average doesn't delay the replacement" {
   expect answer(caller.sees(noon + 2m, 96)) == (80, :scale_up)
 }
 
-test "it does limit it to what the old size needed, with the usual tolerance" {
+test "after a loss, an old average limits a rise to what the old size needed, with the tolerance" {
   (percent, limit) = each((Amount(45), 60), (Amount(40), 50))
   var caller = after_loss(percent)
   decision = caller.sees(noon + 2m, 96)
@@ -38,7 +38,7 @@ test "an average from while units start doesn't delay the next rise" {
   expect answer(caller.sees(noon + 4m, 90)) == (23, :scale_up)
 }
 
-test "nor does one that isn't the hungriest metric" {
+test "an average of doubtful size doesn't delay a rise, even if it isn't the hungriest metric" {
   total = Metric<Signal> { key: :requests, target: :per_unit(100), is_required: false }
   var caller = Caller.new(Settings { ..slow_to_rise(), metrics: [total] + by_cpu().metrics }, 80)
   _ = caller.ask(noon, [measured(:cpu, 60)])

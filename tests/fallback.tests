@@ -38,7 +38,7 @@ test "a held call counts as a demand for the units that the fallback put there" 
   expect answer(caller.sees(july_monday("10:07"), 500)) == (5, :scale_down)
 }
 
-test "but the fallback itself isn't a demand" {
+test "the fallback isn't a demand, so the next call with data can cut it" {
   var caller = Caller.new(with_fallback(), 5)
   expect caller.ask(july_monday("10:00"), []).capacity == 40
   expect answer(caller.sees(july_monday(each("10:01", "11:00")), 500)) == (5, :scale_down)
@@ -52,7 +52,7 @@ test "the step limit holds the fallback back, and the scale-up window doesn't" {
   expect answer(caller.ask(july_monday("10:03"), [])) == (40, :fallback)
 }
 
-test "a step limit of 0 is the reason for staying below it" {
+test "a step limit of 0 is the reason for staying below the fallback" {
   expect answer(decide(Settings { ..with_fallback(), up_step: :units(0) }, 5, [])) == (5, :up_step)
 }
 
@@ -73,7 +73,7 @@ test "a call that only lacks an optional metric isn't blind" {
   expect answer(decide(two_metrics(), 5, [measured(:requests, 500)])) == (5, :on_target)
 }
 
-test "one with no data at all is, even if every metric is optional" {
+test "a call with no data at all is blind, even if every metric is optional" {
   decision = decide(all_optional(), 5, [])
   expect answer(decision) == (40, :fallback) and decision.missing.is_empty()
 }
@@ -85,7 +85,7 @@ test "the remaining metrics only decide if they get more than the fallback" {
   expect answer(decide(two_metrics(), 5, [measured(:queue, 600)])) == (60, :scale_up)
 }
 
-test "that goes by what the scale-up window lets them have, and not by what they ask for" {
+test "the fallback is compared with what the scale-up window lets the remaining metrics have" {
   (earlier, expected) = each((500, (40, Reason.fallback)), (5000, (50, Reason.up_window)))
   var caller = Caller.new(Settings { ..two_metrics(), up_window: 10m }, 5)
   _ = caller.sees(noon, Amount(earlier))
@@ -97,7 +97,7 @@ test "a blind call doesn't cut a fleet that's above the fallback" {
   expect answer(decide(settings, 41, [])) == (41, :missing_data)
 }
 
-test "a clamp gives its own reason only if it makes the whole change" {
+test "at the fallback, a clamp gives its own reason only if it makes the whole change" {
   expect answer(decide(Settings { ..with_fallback(), max: 40 }, 120, [])) == (40, :maximum)
   expect answer(decide(Settings { ..with_fallback(), min: 40 }, 5, [])) == (40, :minimum)
   expect answer(decide(with_fallback(), 0, [])) == (40, :fallback)
@@ -118,7 +118,7 @@ test "the schedule only decides if it gets more than the fallback" {
   expect opening.scheduled == Scheduled { name: "day", capacity: floor }
 }
 
-test "the step limit is the reason for stopping short, even right at the floor" {
+test "the step limit is the reason for stopping short of the fallback, even right at the floor" {
   var caller = Caller.new(Settings { ..with_mondays(20), up_step: :units(15) }, 5)
   expect answer(caller.ask(july_monday("09:00"), [])) == (20, :up_step)
 }

@@ -44,7 +44,7 @@ test "neither window holds the floor back, or remembers it" {
   expect answer(caller.sees(utc("17:00"), 500)) == closing
 }
 
-test "nor does the tolerance hold it back" {
+test "the tolerance doesn't hold the floor back" {
   var caller = Caller.new(shop(), 79)
   expect answer(caller.sees(utc("12:00"), 7900)) == (80, :scheduled)
 }
@@ -82,12 +82,12 @@ test "a floor that raises nothing isn't the reason" {
   expect answer(caller.sees(utc("09:00"), 8000)) == (80, :scale_up)
 }
 
-test "a clamp that makes the whole change still gives its own reason" {
+test "a clamp that makes the whole change gives its own reason, even at the floor" {
   var caller = Caller.new(Settings { ..shop(), max: 80 }, 120)
   expect answer(caller.sees(utc("09:00"), 500)) == (80, :maximum)
 }
 
-test "missing data doesn't hold the rise back, but does hold the fall" {
+test "missing data doesn't hold back a rise to the floor, but does hold the fall from it" {
   var caller = Caller.new(shop(), 5)
   opening = caller.ask(utc("08:57"), [])
   expect answer(opening) == (80, :scheduled)

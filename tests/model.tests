@@ -396,7 +396,7 @@ test "every decision agrees with the model" (setup: Setup, calls: List<Call>) {
 // What happens between one call and the next.
 type Gap = time_passes | no_time_passes | clock_set_back | new_policy(Setup)
 
-test "it still does if time stops or goes back, or the policy changes" (
+test "every decision agrees with the model if time stops or goes back, or the policy changes" (
   setup: Setup,
   first: Call,
   later: List<(Gap, Call)>,

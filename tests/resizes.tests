@@ -18,7 +18,7 @@ test "an average that may be from before a loss doesn't cut what's left" {
   expect caller.sees(noon + 120s, 90).capacity == 15
 }
 
-test "one that may be from before a rise by hand orders no more, even if it's passed again" {
+test "an average that may be from before a raise by hand orders no more, even if repeated" {
   var caller = steady(10)
   caller.capacity = 20
   expect answer(caller.sees(noon + 60s, 90, dated: noon + 30s)) == (20, :on_target)
@@ -26,40 +26,40 @@ test "one that may be from before a rise by hand orders no more, even if it's pa
   expect caller.sees(noon + 180s, 45).capacity == 15
 }
 
-test "a change that's right for both sizes is made" {
+test "after a resize, a change that's right for both sizes is made" {
   (percent, wanted) = each((Amount(90), 15), (Amount(15), 5))
   var caller = steady(20)
   caller.capacity = 10
   expect caller.sees(noon + 60s, percent, dated: noon + 30s).capacity == wanted
 }
 
-test "an average that's dated at either call is of the size that the call saw" {
+test "an average that's dated at the call before or after a resize is of the size that it saw" {
   (dated, wanted) = each((0s, 15), (1us, 20), (60s - 1us, 20), (60s, 30))
   var caller = steady(10, Settings { ..no_window(), max_clock_skew: 0s })
   caller.capacity = 20
   expect caller.sees(noon + 60s, 90, dated: noon + dated).capacity == wanted
 }
 
-test "one from within the clock skew after the later call may be of either size" {
+test "an average from within the clock skew after a resize was seen may be of either size" {
   (dated, wanted) = each((60s, 20), (65s - 1us, 20), (65s, 30))
   var caller = steady(10)
   caller.capacity = 20
   expect caller.sees(noon + 60s, 90, dated: noon + dated).capacity == wanted
 }
 
-test "so may one from a moment that both calls share" {
+test "an average may be of either size if the calls around a resize share its moment" {
   var caller = steady(10, Settings { ..no_window(), max_clock_skew: 0s })
   caller.capacity = 20
   expect caller.sees(noon, each(60, 90)).capacity == 20
 }
 
-test "the old size counts however long ago the call before was" {
+test "the size before a resize counts however long ago the last call was" {
   var caller = steady(20)
   caller.capacity = 10
   expect caller.sees(noon + 9000h, 45, dated: noon + 9000h - 30s).capacity == 10
 }
 
-test "it still counts if the clock is set back to between the two calls" {
+test "the size before a resize still counts if the clock is set back to between the two calls" {
   var caller = steady(20, Settings { ..no_window(), max_clock_skew: 0s })
   caller.capacity = 10
   expect caller.sees(noon + 60s, 45, dated: noon + 30s).capacity == 10

@@ -36,7 +36,7 @@ test "a target has to be above zero" {
     == :target_not_positive(1)
 }
 
-test "so does the target of an average" {
+test "the target of an average has to be above zero" {
   expect refusal(with_second(Metric { key: :cpu, target: :average(0) })) == :target_not_positive(1)
 }
 

@@ -50,7 +50,7 @@ test "a measurement that's passed again doesn't scale again" {
   }
 }
 
-test "nor does one from a clock that's ahead" {
+test "a measurement from a clock that's ahead doesn't scale again when it's passed again" {
   (percent, wanted) = each((Amount(90), 15), (Amount(30), 5))
   var caller = Caller.new(Settings { ..slow_to_start(), startup_delay: 0s, max_clock_skew: 5s }, 10)
   for after in [0s, 1s, 1m] {
@@ -72,7 +72,7 @@ test "an average over more than the maximum isn't taken for a smaller load" {
   expect answer(decide(settings, 20, [measured(:cpu, 24)])) == (8, :scale_down)
 }
 
-test "nor is one over less than the minimum taken for a larger load" {
+test "an average over less than the minimum isn't taken for a larger load" {
   // 2 servers at 90% are 3 at 60%.
   expect answer(decide(Settings { ..slow_to_start(), min: 50 }, 2, [measured(:cpu, 90)]))
     == (50, :minimum)
@@ -113,7 +113,7 @@ test "after the clock is set back, an average isn't taken to be of a size that t
   expect order(caller.sees(noon + 2m, 120)) == (wanted * 2, 0)
 }
 
-test "nor is one from before a change taken to be of the new size" {
+test "after the clock is set back, an average from before a change isn't read as of the new size" {
   (percent, wanted) = each((Amount(90), 15), (Amount(30), 5))
   var caller = Caller.new(Settings { ..slow_to_start(), startup_delay: 0s }, 10)
   for after in [1m, 70s, 30s, 40s] {

@@ -45,7 +45,7 @@ test "a saved state says when the clock was set back" {
   expect json.encode(json.decode<State>(text)) == text
 }
 
-test "it says when an unexpected change may have come, for as long as that matters" {
+test "a saved state says when an unexpected change may have come, for as long as that matters" {
   var caller = Caller.new(with_history(), 10)
   _ = caller.ask(noon, [])
   caller.capacity = 20
@@ -64,7 +64,7 @@ test "a damaged state is refused" {
   expect json.decode<State>(text) fails json.Error { path: "peaks.samples[0].demand", .. }
 }
 
-test "so is one whose fleet sizes are out of order" {
+test "a state whose fleet sizes are out of order is refused" {
   text = `{"peaks":{},"troughs":{},"fleet":{"spans":[`
     + `{"until":"2027-01-15T12:00:01Z","capacity":5},{"until":"2027-01-15T12:00:00Z","capacity":9}]}}`
   expect json.decode<State>(text) fails json.Error { path: "fleet", .. }

@@ -29,13 +29,13 @@ test "a clock that's set back is only noticed if a call is dated before the last
   expect caller.sees(noon + next_call, 60, dated: noon - 10s).capacity == wanted
 }
 
-test "an average that's dated after the last call doesn't undo the cut" {
+test "if the clock goes back a little, an average dated after the last call doesn't undo a cut" {
   var caller = Caller.new(Settings { ..by_cpu(), down_window: 0s }, 20)
   expect answer(caller.sees(noon, 30)) == (10, :scale_down)
   expect caller.sees(noon + 30s, 60, dated: noon + each(1us, 30s)).capacity == 10
 }
 
-test "a jump forward counts as time in which units have started" {
+test "a clock's jump forward counts as time in which units have started" {
   (jump, wanted) = each((0m, 15), (5m, 23))
   var caller = Caller.new(Settings { ..by_cpu(), startup_delay: 3m }, 10)
   expect answer(caller.sees(noon, 90)) == (15, :scale_up)

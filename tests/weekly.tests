@@ -27,12 +27,12 @@ test "a night ends on the next day, and a holiday stops the one that would start
   expect decide_at(friday_nights(), utc("05:59", "2027-01-23")).capacity == 5
 }
 
-test "the next start is after the holiday" {
+test "the next start skips a holiday" {
   now = utc("05:59", each("2027-01-16", "2027-01-23"))
   expect decide_at(friday_nights(), now).next_scheduled == utc("21:57", "2027-01-29")
 }
 
-test "it's found after years of holidays too" {
+test "the next start is found after years of holidays" {
   closed = Set.of(date_of("2027-01-01").through(date_of("2036-12-31")))
   expect decide_at(Weekly { ..friday_nights(), except_on: closed }, utc("12:00")).next_scheduled
     == utc("21:57", "2037-01-02")

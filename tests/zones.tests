@@ -36,18 +36,18 @@ test "a start that the clocks skip is at the jump" {
   expect_in_force(settings, utc("06:57", "2027-03-14"), utc("08:00", "2027-03-14"))
 }
 
-test "so is an end" {
+test "an end that the clocks skip is at the jump" {
   settings =
     shift_in("America/New_York", hours([:sunday], "01:00", each("02:00", "02:30", "03:00")))
   expect_in_force(settings, utc("05:57", "2027-03-14"), utc("07:00", "2027-03-14"))
 }
 
-test "if they skip both, the entry is in force just while its units start" {
+test "if the clocks skip its start and its end, an entry is in force just while its units start" {
   settings = shift_in("America/New_York", hours([:sunday], "02:15", "02:45"))
   expect_in_force(settings, utc("06:57", "2027-03-14"), utc("07:00", "2027-03-14"))
 }
 
-test "that start counts even if nothing takes time to start" {
+test "an entry that the clocks skip still comes next, even if nothing takes time to start" {
   settings = shift_in("America/New_York", hours([:sunday], "02:15", "02:45"))
   var caller = Caller.new(Settings { ..settings, startup_delay: 0s }, 5)
   expect caller.sees(utc("06:00", "2027-03-14"), 500).next_scheduled == utc("07:00", "2027-03-14")
@@ -64,7 +64,7 @@ test "a whole day is 25 hours when the clocks go back" {
   expect_in_force(settings, utc("03:57", "2027-11-07"), utc("05:00", "2027-11-08"))
 }
 
-test "weekdays and holidays are local too" {
+test "weekdays and holidays are local" {
   mondays = Weekly {
     ..hours([:monday], "09:00", "10:00"),
     except_on: Set.of([date_of("2027-01-25")]),
