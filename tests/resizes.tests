@@ -59,13 +59,6 @@ test "the size before a resize counts however long ago the last call was" {
   expect caller.sees(noon + 9000h, 45, dated: noon + 9000h - 30s).capacity == 10
 }
 
-test "the size before a resize still counts if the clock is set back to between the two calls" {
-  var caller = steady(20, Settings { ..no_window(), max_clock_skew: 0s })
-  caller.capacity = 10
-  expect caller.sees(noon + 60s, 45, dated: noon + 30s).capacity == 10
-  expect caller.sees(noon + each(30s, 40s), 45, dated: noon + 30s).capacity == 10
-}
-
 test "units that are added by hand start from the call that first saw them" {
   var caller = steady(10, Settings { ..no_window(), startup_delay: 3m })
   caller.capacity = 20

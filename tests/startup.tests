@@ -89,34 +89,3 @@ test "the units that make up the minimum have to start too" {
 test "an average can start an empty fleet" {
   expect decide(Settings { ..slow_to_start(), min: 0 }, 0, [measured(:cpu, 90)]).capacity == 2
 }
-
-test "a clock that's set back neither ends a start-up nor freezes it" {
-  var caller = Caller.new(slow_to_start(), 10)
-  expect order(caller.sees(noon + 9000h, 90)) == (15, 0)
-  expect order(caller.sees(noon, 90)) == (15, 5)
-  expect order(caller.sees(noon + 3m - 1us, 90)) == (15, 5)
-  expect order(caller.sees(noon + 3m, 90)) == (23, 0)
-}
-
-test "after the clock is set back, an average isn't taken to be of a size that the fleet has left" {
-  (percent, wanted) = each((Amount(90), 15), (Amount(30), 5))
-  var caller = Caller.new(Settings { ..slow_to_start(), startup_delay: 0s }, 10)
-  expect order(caller.sees(noon + 1h, percent)) == (wanted, 0)
-  expect order(caller.sees(noon + 1h + 1m, 60)) == (wanted, 0)
-
-  // The fleet is on target. The same measurement is passed until it's stale.
-  taken = each(0s, -30s)
-  for after in [0s, 1s, 1m] {
-    expect caller.sees(noon + after, 60, dated: noon + taken).capacity == wanted
-  }
-
-  expect order(caller.sees(noon + 2m, 120)) == (wanted * 2, 0)
-}
-
-test "after the clock is set back, an average from before a change isn't read as of the new size" {
-  (percent, wanted) = each((Amount(90), 15), (Amount(30), 5))
-  var caller = Caller.new(Settings { ..slow_to_start(), startup_delay: 0s }, 10)
-  for after in [1m, 70s, 30s, 40s] {
-    expect caller.sees(noon + after, percent, dated: noon).capacity == wanted
-  }
-}

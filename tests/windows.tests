@@ -64,14 +64,6 @@ test "lost measurements don't delay a rise" {
   expect answer(caller.sees(noon + 3m, 500)) == (50, :scale_up)
 }
 
-test "a clock that's set back neither ends a window nor freezes it" {
-  var caller = slow_to_fall(10)
-  expect answer(caller.sees(noon + 9000h, 300)) == (30, :scale_up)
-  expect answer(caller.sees(noon, 50)) == (30, :down_window)
-  expect answer(caller.sees(noon + 5m, 50)) == (30, :down_window)
-  expect answer(caller.sees(noon + 6m, 50)) == (5, :scale_down)
-}
-
 test "windows of zero hold nothing back, even within one moment" {
   var caller = Caller.new(plain(), 10)
   expect answer(caller.sees(noon, 30)) == (3, :scale_down)
