@@ -1,5 +1,5 @@
 import autoscale { Metric, Settings }
-import ./helpers { Signal, answer, decide, measured, noon, plain, with_queue }
+import ./helpers { Signal, answer, by_requests, decide, measured, noon, plain, with_queue }
 
 test "capacity doesn't fall while a required metric is missing" {
   decision = decide(with_queue(), 10, [measured(:requests, each(0, 30, 100))])
@@ -58,4 +58,13 @@ test "with no data at all nothing changes, even if every metric is optional" {
 test "the bounds apply even while data is missing" {
   expect answer(decide(plain(), 500, [])) == (100, :maximum)
   expect answer(decide(plain(), 0, [])) == (2, :minimum)
+}
+
+test "a negative value doesn't hide an older measurement, until that's stale" {
+  settings = Settings { ..by_requests(), down_window: 0s }
+  unknown = measured(:requests, -1)
+  decision = decide(settings, 50, [measured(:requests, 500, noon - 1m), unknown])
+  expect answer(decision) == (5, :scale_down) and decision.missing.is_empty()
+  expect answer(decide(settings, 50, [measured(:requests, 500, noon - 3m), unknown]))
+    == (50, :missing_data)
 }

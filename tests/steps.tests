@@ -1,5 +1,5 @@
 import autoscale { Settings }
-import ./helpers { plain, under }
+import ./helpers { Caller, answer, by_requests, noon, plain, under }
 
 test "each direction has its own step limit" {
   settings = Settings { ..plain(), up_step: :units(4), down_step: :units(1) }
@@ -49,4 +49,11 @@ test "the largest limits don't overflow" {
   }
 
   expect under(settings, most, 30) == (3, :scale_down)
+}
+
+test "a step limit is for each call, even if several come at one moment" {
+  var caller = Caller.new(Settings { ..by_requests(), up_step: :units(5) }, 5)
+  for capacity in [10, 15, 20, 25] {
+    expect answer(caller.sees(noon, 9000)) == (capacity, :up_step)
+  }
 }

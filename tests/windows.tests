@@ -1,5 +1,5 @@
 import autoscale { Policy, Settings }
-import ./helpers { Caller, answer, noon, plain }
+import ./helpers { Caller, answer, by_requests, noon, plain, utc }
 
 fn slow_to_fall(capacity: Int) -> Caller {
   Caller.new(Settings { ..plain(), down_window: 5m }, capacity)
@@ -76,4 +76,18 @@ test "a lower maximum overrides a remembered peak" {
   _ = caller.sees(noon, 900)
   caller.policy = Policy.new(Settings { ..caller.policy.settings, max: 20 })
   expect answer(caller.sees(noon + 1m, 50)) == (20, :maximum)
+}
+
+test "nothing falls while every scale-down window has a call without data" {
+  var caller = Caller.new(by_requests(), 80)
+  for minute in 0..=20 {
+    now = utc("10:00") + minute * 1m
+    if minute is 0 | 5 | 10 | 15 {
+      expect answer(caller.ask(now, [])) == (80, :missing_data)
+    } else {
+      expect answer(caller.sees(now, 100)) == (80, :down_window)
+    }
+  }
+
+  expect answer(caller.sees(utc("10:21"), 100)) == (1, :scale_down)
 }
