@@ -84,43 +84,44 @@ pub spec fn Policy.needs_no_more(
 
 // What one call leaves for the next. Keep one for each fleet.
 pub type State {
+  // The scale-down window, and the scale-up one.
   peaks: Window,
-  troughs: Window,
+  dips: Window,
   fleet: Fleet,
   // What the latest call recommended. A state that was saved without it expects no change.
   recommended: Size? = none,
 }
 
-// A program that exits between calls can save its state.
-pub State is Json
+// A program that exits between calls can save its state. The format has its own name for the dips.
+pub State is Json { dips as "troughs" }
 
 pub fn State.new() -> State {
   claim result.is_new() and every at: Moment { not result.has_seen(at) }
 
-  State { peaks: Window {}, troughs: Window {}, fleet: Fleet.new() }
+  State { peaks: Window {}, dips: Window {}, fleet: Fleet.new() }
 }
 
 pub spec fn State.is_new(self) -> Bool { @peaks.samples.is_empty() }
 
 // Whether a demand at least this high is remembered, from this time or later.
 pub spec fn State.remembers(self, since: Moment, demand: Int) -> Bool {
-  @peaks.covers(since, demand)
+  @peaks.has_peak(since, demand)
 }
 
 // Whether the scale-up window remembers a call, from this time or later, that could have asked for
 // no more than this.
-pub spec fn State.remembers_dip(self, since: Moment, demand: Int) -> Bool {
-  @troughs.dips_to(since, demand)
+pub spec fn State.remembers_dip(self, since: Moment, capacity: Int) -> Bool {
+  @dips.has_dip(since, capacity)
 }
 
 // Whether the latest call came at this moment, and counted as this demand.
 pub spec fn State.last_demanded(self, at: Moment, demand: Int) -> Bool {
-  @peaks.samples.last() is some(last) and last.at == at and last.demand == demand
+  @peaks.samples.last() is some(last) and last.at == at and last.capacity == demand
 }
 
 // Whether a call at this time ends a pause, which brings back a demand at least this high.
 pub spec fn State.renews(self, window: Duration, now: Moment, demand: Int) -> Bool {
-  @peaks.samples.last() is some(last) and 0s < window < now - last.at and last.demand >= demand
+  @peaks.samples.last() is some(last) and 0s < window < now - last.at and last.capacity >= demand
 }
 
 // Whether the latest call came at this moment or after it.
@@ -147,9 +148,9 @@ pub spec fn State.was_resized(self, after: Moment, seen: Moment, from: Int, to: 
 // Whether two states have recorded the same history of the fleet.
 pub spec fn State.has_fleet_of(self, other: State) -> Bool { identical(@fleet, other.fleet) }
 
-// Whether their windows remember the same demands.
+// Whether their windows hold the same peaks and dips.
 pub spec fn State.has_windows_of(self, other: State) -> Bool {
-  identical(@peaks, other.peaks) and identical(@troughs, other.troughs)
+  identical(@peaks, other.peaks) and identical(@dips, other.dips)
 }
 
 // Nothing is known of the time before the first call, or of a pause in the calls. So that a restart
@@ -157,7 +158,7 @@ pub spec fn State.has_windows_of(self, other: State) -> Bool {
 // capacity, and the second as much as the last call did.
 fn State.unseen_demand(self, clamped: Size, now: Moment, down_window: Duration) -> Size? {
   last = @peaks.samples.last() else return clamped
-  if now - last.at > down_window { last.demand } else { none }
+  if now - last.at > down_window { last.capacity } else { none }
 }
 
 // Brings both windows up to the present.
@@ -180,9 +181,9 @@ fn State.advance_windows<K: Owned>(edit self, settings: Settings<K>, clamped: Si
   }
 
   claim every since: Moment {
-    every demand: Int {
-      if (old self).remembers_dip(since, demand) and is_within(up, since, now) {
-        @remembers_dip(min(since, now), demand)
+    every dip: Int {
+      if (old self).remembers_dip(since, dip) and is_within(up, since, now) {
+        @remembers_dip(min(since, now), dip)
       }
     }
   }
@@ -191,15 +192,15 @@ fn State.advance_windows<K: Owned>(edit self, settings: Settings<K>, clamped: Si
   claim every sample in @peaks.samples {
     sample.at <= now
       and is_within(down, sample.at, now)
-      and ((old self).remembers(sample.at, sample.demand)
-        or ((old self).is_new() and sample.demand == clamped)
-        or (old self).renews(down, now, sample.demand))
+      and ((old self).remembers(sample.at, sample.capacity)
+        or ((old self).is_new() and sample.capacity == clamped)
+        or (old self).renews(down, now, sample.capacity))
   }
 
-  claim every sample in @troughs.samples {
+  claim every sample in @dips.samples {
     sample.at <= now
       and is_within(up, sample.at, now)
-      and (old self).remembers_dip(sample.at, sample.demand)
+      and (old self).remembers_dip(sample.at, sample.capacity)
   }
 
   if @unseen_demand(clamped, now, settings.down_window) is some(demand) {
@@ -207,7 +208,7 @@ fn State.advance_windows<K: Owned>(edit self, settings: Settings<K>, clamped: Si
   }
 
   @peaks.advance(now, settings.down_window)
-  @troughs.advance(now, settings.up_window)
+  @dips.advance(now, settings.up_window)
 }
 
 fn State.advance_fleet(edit self, current: Int, now: Moment, memory: Duration) {
@@ -217,8 +218,8 @@ fn State.advance_fleet(edit self, current: Int, now: Moment, memory: Duration) {
   @fleet.advance(now, current.clamp(0, Size.largest()), is_recommended, memory)
 }
 
-fn State.remember(edit self, situation: limits.Situation, highest_possible: Size, now: Moment) {
-  if situation.is_data_missing {
+fn State.remember(edit self, situation: limits.Situation, could_ask_for: Size, now: Moment) {
+  if situation.is_blind {
     // The real demand is unknown. It delays a fall once the data is back, but never a rise, since
     // an overloaded fleet is the likeliest to lose measurements.
     @peaks.add_peak(now, max(situation.demand, situation.current))
@@ -227,7 +228,7 @@ fn State.remember(edit self, situation: limits.Situation, highest_possible: Size
 
     // A demand may be low just because an average's size is in doubt, and that mustn't delay a
     // rise.
-    @troughs.add_trough(now, highest_possible)
+    @dips.add_dip(now, could_ask_for)
   }
 }
 
@@ -411,10 +412,9 @@ pub fn Policy.decide<K: Owned + Equal + Copy>(
   }
 
   claim every since: Moment {
-    every demand: Int {
-      if (old state).remembers_dip(since, demand) and is_within(@settings.up_window, since, now) {
-        result.capacity <= max(allowed, demand)
-          and result.state.remembers_dip(min(since, now), demand)
+    every dip: Int {
+      if (old state).remembers_dip(since, dip) and is_within(@settings.up_window, since, now) {
+        result.capacity <= max(allowed, dip) and result.state.remembers_dip(min(since, now), dip)
       }
     }
   }
@@ -432,20 +432,19 @@ pub fn Policy.decide<K: Owned + Equal + Copy>(
   }
 
   claim every since: Moment {
-    every demand: Int {
-      if result.state.remembers_dip(since, demand)
-          and not (old state).remembers_dip(since, demand) {
+    every dip: Int {
+      if result.state.remembers_dip(since, dip) and not (old state).remembers_dip(since, dip) {
         not is_blind
-          and asked <= demand
-          and @needs_no_more(demand, measurements, result.state, current, now)
+          and asked <= dip
+          and @needs_no_more(dip, measurements, result.state, current, now)
       }
     }
   }
 
   // Nor do they hold anything from the future.
   claim every since: Moment {
-    every demand: Int {
-      if result.state.remembers(since, demand) or result.state.remembers_dip(since, demand) {
+    every capacity: Int {
+      if result.state.remembers(since, capacity) or result.state.remembers_dip(since, capacity) {
         since <= now
       }
     }
@@ -460,13 +459,13 @@ pub fn Policy.decide<K: Owned + Equal + Copy>(
   situation = limits.Situation {
     current: clamped,
     demand: survey.hungriest?.capacity else clamped,
-    is_data_missing: survey.is_incomplete(),
-    recent_trough: state.troughs.lowest(),
+    is_blind: survey.is_blind(),
+    recent_dip: state.dips.lowest(),
     recent_peak: state.peaks.highest(),
     floor: scheduled?.capacity else 0,
   }
 
-  state.remember(situation, survey.highest_possible, now)
+  state.remember(situation, survey.could_ask_for, now)
   var proposal = limits.restrain(@settings, situation)
 
   // If the clamp made the whole change, then the bound is the reason for it.

@@ -44,15 +44,16 @@ fn has_left(window: Duration, since: Moment, now: Moment) -> Bool {
 // can't have left by the next call, however late, unless the window is 0. After a pause, the window
 // is measured from that call, and if the clock is set back, from the earliest time. A call that was
 // held for missing data counts as a demand for its current capacity.
-pub fn keeps_demand(start: State, first: Call, later: [Call]) -> Bool {
+pub fn keeps_demand(start: State, first: Call, later: [Call]) -> ProofOnly<Bool> {
   claim result
 
   opening = first.make(start)
   asked = opening.demand?.capacity else first.clamped()
-  demand = if opening.missing.is_empty() { asked } else { max(asked, first.clamped()) }
+  spec demand = if first.is_blind() { max(asked, first.clamped()) } else { asked }
   var state = opening.state, since = first.now
+  spec var is_kept = true
   for at, call in later {
-    invariant state.remembers(since, demand)
+    invariant is_kept and state.remembers(since, demand)
     invariant if at == 0 { state.last_demanded(first.now, demand) }
 
     window = call.policy.settings.down_window
@@ -61,12 +62,12 @@ pub fn keeps_demand(start: State, first: Call, later: [Call]) -> Bool {
     prove state.remembers(since, demand)
       or (since == call.now and state.renews(window, call.now, demand))
     decision = call.make(state)
-    if decision.capacity < call.clamped() and decision.capacity < demand { return false }
+    spec is_kept = is_kept and decision.capacity >= min(call.clamped(), demand)
     state = decision.state
     since = min(since, call.now)
   }
 
-  true
+  proof_only(is_kept)
 }
 
 // If the first call needed no more than `enough`, whichever size its averages were of, then no call
@@ -92,8 +93,8 @@ pub fn waits_to_rise(start: State, first: Call, later: [Call], enough: Size) -> 
   proof_only(is_kept or not is_limit)
 }
 
-// Both windows let go. Say that the first call comes before `since`, and that each later one has
-// all its required data, and a demand from `low` to `high`. Then once a direction's window no
+// Both windows let go. Say that the first call comes before `since`, and that each later one isn't
+// blind, and has a demand from `low` to `high`. Then once a direction's window no
 // longer reaches back before `since`, only a bound, a step limit or the floor keeps the capacity
 // out of that range. If a pause follows the first call, the scale-down window has to pass the call
 // that ends it too. No later pause delays it, so it lets go however seldom the calls come.
@@ -106,6 +107,7 @@ pub fn lets_go(
   high: Size,
 ) -> ProofOnly<Bool> {
   proved require first.now < since
+  proved require every call in later { not call.is_blind() }
 
   claim result
 
@@ -130,8 +132,7 @@ pub fn lets_go(
     spec ends_pause = at == 0 and 0s < call.policy.settings.down_window < call.now - first.now
     spec resumed = if ends_pause { call.now } else { resumed }
     decision = call.make(state)
-    demand = decision.demand else break
-    if not decision.missing.is_empty() or not (low <= demand.capacity <= high) { break }
+    if decision.demand is some(demand) and not (low <= demand.capacity <= high) { break }
 
     spec settings = call.policy.settings
     spec from = call.clamped()
@@ -151,7 +152,7 @@ pub fn lets_go(
   proof_only(is_kept)
 }
 
-// The scale-up window only holds the fleet back for a call that had all its required data, and
+// The scale-up window only holds the fleet back for a call that wasn't blind, and that
 // needed no more. Say that the first call comes before `since`, and that each later one was blind,
 // or could have needed more than `held`. Then once the window no longer reaches back before
 // `since`, only the maximum or the step limit stops a rise at `held` or below, short of the demand.

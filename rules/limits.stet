@@ -25,33 +25,33 @@ pub Reason is Shown {
 
 pub data Proposal { capacity: Size, reason: Reason }
 
-fn Proposal.at_least(edit self, floor: Size, reason: Reason) {
-  if @capacity < floor { self = Proposal { capacity: floor, reason } }
+fn Proposal.at_least(edit self, least: Size, reason: Reason) {
+  if @capacity < least { self = Proposal { capacity: least, reason } }
 }
 
-fn Proposal.at_most(edit self, ceiling: Size, reason: Reason) {
-  if @capacity > ceiling { self = Proposal { capacity: ceiling, reason } }
+fn Proposal.at_most(edit self, most: Size, reason: Reason) {
+  if @capacity > most { self = Proposal { capacity: most, reason } }
 }
 
 pub data Situation {
   // This has already been clamped to the bounds.
   current: Size,
   demand: Size,
-  is_data_missing: Bool,
+  is_blind: Bool,
   // These come from earlier calls, and are none if the window is empty.
-  recent_trough: Size?,
+  recent_dip: Size?,
   recent_peak: Size?,
   // What the schedule asks for, or 0 if no entry is in force.
   floor: Size,
 }
 
-// Whether data is missing, and what there is doesn't ask for more capacity.
-fn Situation.is_waiting_for_data(self) -> Bool { @is_data_missing and @demand <= @current }
+// Whether the call is blind, and what data there is doesn't ask for more capacity.
+fn Situation.is_held(self) -> Bool { @is_blind and @demand <= @current }
 
 pub fn restrain<K: Owned>(settings: Settings<K>, situation: Situation) -> Proposal {
   Situation { current, demand, .. } = situation
   var proposal = Proposal { capacity: demand, reason: direction(current, demand) }
-  if situation.is_waiting_for_data() {
+  if situation.is_held() {
     proposal = Proposal { capacity: current, reason: :missing_data }
   }
 
@@ -59,7 +59,7 @@ pub fn restrain<K: Owned>(settings: Settings<K>, situation: Situation) -> Propos
   proposal.at_most(settings.max, :maximum)
 
   // A window only holds a change back, and never starts one.
-  if situation.recent_trough is some(trough) { proposal.at_most(max(trough, current), :up_window) }
+  if situation.recent_dip is some(dip) { proposal.at_most(max(dip, current), :up_window) }
   if situation.recent_peak is some(peak) { proposal.at_least(min(peak, current), :down_window) }
 
   highest = settings.up_step.highest_from(current)
@@ -74,7 +74,7 @@ pub fn restrain<K: Owned>(settings: Settings<K>, situation: Situation) -> Propos
 
   // The fallback is within the bounds, so only the step limit can hold it back. It never lowers an
   // answer, but it does win a tie.
-  if situation.is_data_missing and settings.fallback is some(capacity) {
+  if situation.is_blind and settings.fallback is some(capacity) {
     var fallback = Proposal { capacity, reason: :fallback }
     fallback.at_most(highest, :up_step)
     if fallback.capacity >= proposal.capacity { proposal = fallback }

@@ -38,8 +38,8 @@ pub data Settings<K: Owned> {
   tolerance_percent: Int = 10,
   // How long new capacity takes before it carries any load.
   startup_delay: Duration = 0s,
-  // Capacity rises no higher than what each call within this long could have asked for, if it had
-  // all its required data.
+  // Capacity rises no higher than what each call within this long could have asked for, unless that
+  // call was blind.
   up_window: Duration = 0s,
   // Capacity falls no lower than the highest demand within this long.
   down_window: Duration = 5m,
@@ -52,7 +52,8 @@ pub data Settings<K: Owned> {
   schedule: List<Entry> = [],
   // The IANA name of the zone that the weekly entries are in, such as "America/New_York".
   time_zone: Text = "UTC",
-  // The least to run while a required metric has no usable measurement, or no metric has one.
+  // The least to run in a blind call, which is one where a required metric has no usable
+  // measurement, or no metric has one.
   fallback: Size? = none,
 }
 

@@ -15,13 +15,14 @@ pub data Survey<K: Owned> {
   // In a tie, this is the metric that's listed first.
   hungriest: Demand<K>? = none,
   // The most that any metric could have asked for. It needn't be the hungriest one.
-  highest_possible: Size = 0,
+  could_ask_for: Size = 0,
   // The required metrics that have no usable measurement.
   missing: List<K> = [],
 }
 
-// Whether the real demand could be higher than what was measured.
-pub fn Survey.is_incomplete(self) -> Bool { @hungriest is none or not @missing.is_empty() }
+// Whether a required metric has no usable measurement, or no metric has one. The real demand could
+// then be higher than what was measured.
+pub fn Survey.is_blind(self) -> Bool { @hungriest is none or not @missing.is_empty() }
 
 pub fn survey<K: Owned + Equal + Copy>(
   settings: Settings<K>,
@@ -36,9 +37,9 @@ pub fn survey<K: Owned + Equal + Copy>(
   claim is_hungriest(
     result.hungriest, settings.metrics, measurements, settings, fleet, current, now,
   )
-  claim result.asks() <= result.highest_possible
+  claim result.asks() <= result.could_ask_for
   claim every capacity: Size {
-    (result.highest_possible <= capacity)
+    (result.could_ask_for <= capacity)
       == needs_no_more(capacity, settings.metrics, measurements, settings, fleet, current, now)
   }
 
@@ -96,12 +97,12 @@ pub fn survey<K: Owned + Equal + Copy>(
       }
     }
 
-    request = demand_of(metric, settings, measurements, fleet, current, now) else {
+    request = request_of(metric, settings, measurements, fleet, current, now) else {
       if metric.is_required { found.missing.push(metric.key) }
       continue
     }
 
-    found.highest_possible = max(found.highest_possible, request.highest_possible)
+    found.could_ask_for = max(found.could_ask_for, request.could_ask_for)
     if found.hungriest is some(demand) and demand.capacity >= request.capacity { continue }
     found.hungriest = Demand { metric: metric.key, capacity: request.capacity }
   }
@@ -113,10 +114,10 @@ spec fn Survey.asks(self) -> Int { @hungriest?.capacity else 0 }
 
 // What one metric asks for, and what it would if an average were over the most units that it could
 // be.
-data Request { capacity: Size, highest_possible: Size }
+data Request { capacity: Size, could_ask_for: Size }
 
 // Returns none if the metric has no usable measurement.
-fn demand_of<K: Owned + Equal + Copy>(
+fn request_of<K: Owned + Equal + Copy>(
   metric: Metric<K>,
   settings: Settings<K>,
   measurements: [Measurement<K>],
@@ -143,7 +144,7 @@ fn demand_of<K: Owned + Equal + Copy>(
       and every measurement in measurements {
         if is_chosen(measurement, metric, measurements, now, settings.max_clock_skew) {
           request.capacity == asks_for(measurement, metric, settings, fleet, current, now)
-            and request.highest_possible
+            and request.could_ask_for
               == could_ask_for(measurement, metric, settings, fleet, current, now)
         }
       }
@@ -158,7 +159,7 @@ fn demand_of<K: Owned + Equal + Copy>(
   heaviest = Load { least: load.most, most: load.most }
   Request {
     capacity: track(load, metric.target.amount(), current, settings.tolerance_percent),
-    highest_possible: track(heaviest, metric.target.amount(), current, settings.tolerance_percent),
+    could_ask_for: track(heaviest, metric.target.amount(), current, settings.tolerance_percent),
   }
 }
 

@@ -114,7 +114,7 @@ data Model {
   setup: Setup,
   sizes: List<(Int, Int)> = [],
   peaks: List<(Int, Int)> = [],
-  troughs: List<(Int, Int)> = [],
+  dips: List<(Int, Int)> = [],
   set_back_to: Int? = none,
   surprises: List<Surprise> = [],
   recommended: Int = 0,
@@ -176,7 +176,7 @@ fn Model.set_back(edit self, now: Int) {
   @set_back_to = now
   for edit entry in @sizes { entry.0 = min(entry.0, now) }
   for edit entry in @peaks { entry.0 = min(entry.0, now) }
-  for edit entry in @troughs { entry.0 = min(entry.0, now) }
+  for edit entry in @dips { entry.0 = min(entry.0, now) }
   for edit surprise in @surprises {
     surprise.seen = min(surprise.seen, now)
     surprise.between = surprise.between.map(half => min(half, now * 2))
@@ -191,7 +191,7 @@ fn Model.forget(edit self, now: Int) {
   @sizes.retain(entry => now - entry.0 <= oldest + setup.skew + setup.startup_delay)
   @surprises.retain(it => now - it.seen <= oldest + setup.skew + setup.startup_delay)
   @peaks.retain(entry => now - entry.0 <= setup.down_window)
-  @troughs.retain(entry => now - entry.0 <= setup.up_window)
+  @dips.retain(entry => now - entry.0 <= setup.up_window)
 }
 
 fn Limit.allows(self, change: Int, current: Int) -> Bool {
@@ -306,11 +306,11 @@ fn Model.decide(edit self, readings: [Reading], capacity: Int, now: Int) -> Outc
 
   // A window of 0 keeps only what this call adds to it.
   if setup.down_window == 0 { @peaks.clear() }
-  if setup.up_window == 0 { @troughs.clear() }
+  if setup.up_window == 0 { @dips.clear() }
 
   @last_demand = if is_blind { max(demand, current) } else { demand }
   @peaks.push((now, @last_demand))
-  if not is_blind and possible.max() is some(most) { @troughs.push((now, most)) }
+  if not is_blind and possible.max() is some(most) { @dips.push((now, most)) }
   @recommended = next
 
   var starting = size - @ready(@sizes.size - 1, now)
@@ -336,7 +336,7 @@ fn Model.objection(self, capacity: Int, current: Int, now: Int) -> Reason? {
   setup = @setup
   if capacity > current {
     if capacity > setup.min + setup.room { return :maximum }
-    if within(@troughs, now, setup.up_window).any(it => capacity > it) { return :up_window }
+    if within(@dips, now, setup.up_window).any(it => capacity > it) { return :up_window }
     if not setup.up_step.allows(capacity - current, current) { return :up_step }
   } else {
     if capacity < setup.min { return :minimum }

@@ -91,7 +91,7 @@ test "a steady load adds nothing to the state, however often it's seen" {
     now = noon + wait * call
     _ = if measures { caller.sees(now, 60) } else { caller.ask(now, []) }
 
-    // It holds a peak and the fleet's size, and a trough if there was data.
+    // It holds a peak and the fleet's size, and a dip if there was data.
     expect entries(caller.state) == if measures { 3 } else { 2 }
   }
 }

@@ -33,7 +33,7 @@ test "a rise has to last for the scale-up window" {
   expect answer(caller.sees(noon + 4m, 500)) == (50, :scale_up)
 }
 
-test "a trough stops a rise, but doesn't cause a fall" {
+test "a dip stops a rise, but doesn't cause a fall" {
   var caller = Caller.new(Settings { ..plain(), up_window: 2m, down_window: 5m }, 10)
   expect answer(caller.sees(noon, 30)) == (10, :down_window)
   expect answer(caller.sees(noon + 1m, 500)) == (10, :up_window)
