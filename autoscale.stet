@@ -458,6 +458,7 @@ pub fn Policy.decide<K: Owned + Equal + Copy>(
   scheduled = schedule.floor(@settings.schedule, @zone, @settings.startup_delay, now)
   situation = limits.Situation {
     current: clamped,
+    unclamped: current,
     demand: survey.hungriest?.capacity else clamped,
     is_blind: survey.is_blind(),
     recent_dip: state.dips.lowest(),
@@ -466,17 +467,11 @@ pub fn Policy.decide<K: Owned + Equal + Copy>(
   }
 
   state.remember(situation, survey.could_ask_for, now)
-  var proposal = limits.restrain(@settings, situation)
-
-  // If the clamp made the whole change, then the bound is the reason for it.
-  if proposal.capacity == clamped and clamped != current {
-    proposal.reason = if current < clamped { :minimum } else { :maximum }
-  }
-
-  state.recommended = proposal.capacity
+  limits.Recommendation { capacity, reason } = limits.restrain(@settings, situation)
+  state.recommended = capacity
   Decision {
-    capacity: proposal.capacity,
-    reason: proposal.reason,
+    capacity,
+    reason,
     demand: survey.hungriest,
     missing: survey.missing,
     starting: state.fleet.starting(now, @settings.startup_delay),
