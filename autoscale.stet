@@ -11,6 +11,7 @@ import json { Json }
 import zone { Zone }
 import ./rules/clocks { zone_named }
 import ./rules/fleet { Fleet }
+import ./rules/fleet_terms
 import ./rules/limits
 import ./rules/schedule
 import ./rules/schedule_terms { is_floor, is_in_force, is_next, is_valid_schedule }
@@ -125,10 +126,10 @@ pub spec fn State.renews(self, window: Duration, now: Moment, demand: Int) -> Bo
 }
 
 // Whether the latest call came at this moment or after it.
-pub spec fn State.has_seen(self, at: Moment) -> Bool { @fleet.has_seen(at) }
+pub spec fn State.has_seen(self, at: Moment) -> Bool { fleet_terms.has_seen(@fleet, at) }
 
 // How many units had been ordered at this moment.
-pub spec fn State.size_at(self, at: Moment) -> Int { @fleet.size_at(at) }
+pub spec fn State.size_at(self, at: Moment) -> Int { fleet_terms.size_at(@fleet, at) }
 
 // Whether the latest call came at this moment, with this many units.
 pub spec fn State.last_saw(self, at: Moment, size: Int) -> Bool {
@@ -142,7 +143,7 @@ pub spec fn State.expects(self, capacity: Int) -> Bool {
 
 // Whether an unexpected change is remembered, as having come between calls at these times.
 pub spec fn State.was_resized(self, after: Moment, seen: Moment, from: Int, to: Int) -> Bool {
-  any resize in @fleet.resizes { resize.is_between(after, seen, from, to) }
+  any resize in @fleet.resizes { fleet_terms.is_between(resize, after, seen, from, to) }
 }
 
 // Whether two states have recorded the same history of the fleet.
@@ -350,7 +351,7 @@ pub fn Policy.decide<K: Owned + Equal + Copy>(
   claim every resize in result.state.fleet.resizes {
     (any earlier in (old state).fleet.resizes { resize == earlier.no_later_than(now) })
       or (not (old state).expects(current)
-        and (old state).fleet.changes_by(resize, now, real_size(current)))
+        and fleet_terms.changes_by((old state).fleet, resize, now, real_size(current)))
   }
 
   // Nothing is ordered beyond the highest of the demand, the floor and a blind call's fallback.

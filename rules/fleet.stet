@@ -1,6 +1,13 @@
 // How large the fleet has been lately. An average says little without it, since 90% of 10 servers
 // is the same load after 5 more have been ordered.
 import json { Json }
+import ./fleet_terms as terms
+
+// Time is in whole microseconds, and the ranges here include both their ends. So a range that has
+// to leave out a call's own moment ends just before it, or starts just after it.
+fn just_before(at: Moment) -> Moment { at - 1us }
+
+fn just_after(at: Moment) -> Moment { at + 1us }
 
 // The fleet had this capacity from just after the span before it, up to and including `until`. So a
 // change is dated to the call before the one that saw it. Unless that call recommended it, there's
@@ -15,21 +22,12 @@ pub data Resize { earliest: Moment, latest: Moment, seen: Moment, smaller: Size,
 fn Resize.between(last: Span, now: Moment, capacity: Size) -> Resize {
   has_time_passed = last.until < now
   Resize {
-    earliest: if has_time_passed { last.until + 1us } else { now },
-    latest: if has_time_passed { now - 1us } else { now },
+    earliest: if has_time_passed { just_after(last.until) } else { now },
+    latest: if has_time_passed { just_before(now) } else { now },
     seen: now,
     smaller: min(last.capacity, capacity),
     larger: max(last.capacity, capacity),
   }
-}
-
-// Whether this is a change between these sizes, which came between calls at these times.
-pub spec fn Resize.is_between(self, after: Moment, seen: Moment, from: Int, to: Int) -> Bool {
-  @earliest.micros() == min(after.micros() + 1, seen.micros())
-    and @latest.micros() == max(seen.micros() - 1, min(after, seen).micros())
-    and @seen == seen
-    and @smaller == min(from, to)
-    and @larger == max(from, to)
 }
 
 pub fn Resize.no_later_than(self, now: Moment) -> Resize {
@@ -49,87 +47,6 @@ pub Fleet is Json
 
 pub fn Fleet.new() -> Fleet { Fleet {} }
 
-// Whether the latest call came at this moment or after it.
-pub spec fn Fleet.has_seen(self, at: Moment) -> Bool {
-  @spans.last() is some(last) and last.until >= at
-}
-
-// How many units had been ordered at this moment.
-pub spec fn Fleet.size_at(self, at: Moment) -> Int {
-  span = @spans.first_where(span => span.until >= at) else @spans.last()
-  span?.capacity else 0
-}
-
-// Whether this resize is the change from the latest size to the one that a call sees now.
-pub spec fn Fleet.changes_by(self, resize: Resize, now: Moment, capacity: Int) -> Bool {
-  @spans.last() is some(last)
-    and last.capacity != capacity
-    and resize.is_between(last.until, now, last.capacity, capacity)
-}
-
-// If the clock was set back, the times up to then may have come round again, so they could mean
-// any size up to the one that the fleet had afterwards.
-pub spec fn Fleet.latest_meaning(self, at: Moment) -> Moment {
-  if @set_back_to is some(moment) and at <= moment { moment + 1us } else { at }
-}
-
-// The largest that the fleet may have been from `earliest` to `latest`.
-pub spec fn Fleet.largest(self, earliest: Moment, latest: Moment) -> Int {
-  claim every at: Moment {
-    if earliest <= at <= latest { @size_at(at) <= result }
-  }
-
-  end = @latest_meaning(latest)
-  ended = @spans.filter(span => earliest <= span.until < end).max_by(span => span.capacity)
-  max(@size_at(end), ended?.capacity else 0)
-}
-
-// The smallest that it may have been.
-pub spec fn Fleet.smallest(self, earliest: Moment, latest: Moment) -> Int {
-  claim every at: Moment {
-    if earliest <= at <= latest { @size_at(at) >= result }
-  }
-
-  end = @latest_meaning(latest)
-  ended = @spans.filter(span => earliest <= span.until < end).min_by(span => span.capacity)
-  min(@size_at(end), ended?.capacity else @size_at(end))
-}
-
-// The most units that may have been carrying load from `earliest` to `latest`, whenever each resize
-// came.
-pub spec fn Fleet.most(self, earliest: Moment, latest: Moment) -> Int {
-  claim result >= @largest(earliest, latest)
-  claim every resize in @resizes {
-    if resize.earliest <= latest and earliest <= resize.latest { resize.larger <= result }
-  }
-
-  end = @latest_meaning(latest)
-  doubt = @resizes
-    .filter(resize => resize.earliest <= end and earliest <= resize.latest)
-    .max_by(resize => resize.larger)
-  max(@largest(earliest, latest), doubt?.larger else 0)
-}
-
-// The fewest, if every new unit took the whole delay to start.
-pub spec fn Fleet.fewest(self, earliest: Moment, latest: Moment, startup_delay: Duration) -> Int {
-  claim result <= @smallest(earliest - max(startup_delay - 1us, 0s), latest)
-  claim every resize in @resizes {
-    if resize.earliest <= latest and earliest - resize.seen < startup_delay {
-      resize.smaller >= result
-    }
-  }
-
-  end = @latest_meaning(latest)
-  ready = @smallest(earliest - max(startup_delay - 1us, 0s), latest)
-  doubt = @resizes
-    .filter(
-      resize => resize.earliest <= end
-        and (earliest <= resize.latest or earliest - resize.seen < startup_delay)
-    )
-    .min_by(resize => resize.smaller)
-  min(ready, doubt?.smaller else ready)
-}
-
 // Limits on how many units were carrying load. One may start sooner than the delay says, so `most`
 // counts all that were ordered.
 pub data Headcount { fewest: Size, most: Size }
@@ -147,18 +64,18 @@ pub fn Fleet.advance(
   // What was recorded stays so, and the time since the last call gets the current capacity.
   claim every at: Moment {
     if now - at <= memory {
-      was_recorded = at <= now and (old self).has_seen(at)
-      @size_at(at) == if was_recorded { (old self).size_at(at) } else { capacity }
+      was_recorded = at <= now and terms.has_seen(old self, at)
+      terms.size_at(self, at) == if was_recorded { terms.size_at(old self, at) } else { capacity }
     }
   }
 
   // A change that wasn't recommended is recorded as a resize, and nothing else is.
   claim if (old @spans).last() is some(last) and last.capacity != capacity and not is_recommended {
-    @resizes.last() is some(resize) and (old self).changes_by(resize, now, capacity)
+    @resizes.last() is some(resize) and terms.changes_by(old self, resize, now, capacity)
   }
 
   claim every resize in @resizes {
-    (not is_recommended and (old self).changes_by(resize, now, capacity))
+    (not is_recommended and terms.changes_by(old self, resize, now, capacity))
       or any earlier in old @resizes { resize == earlier.no_later_than(now) }
   }
 
@@ -199,11 +116,11 @@ pub fn Fleet.headcount(
 ) -> Headcount {
   proved require not @spans.is_empty() and earliest <= latest
 
-  claim result.fewest == @fewest(earliest, latest, startup_delay)
-  claim result.most == @most(earliest, latest)
+  claim result.fewest == terms.fewest_serving(self, earliest, latest, startup_delay)
+  claim result.most == terms.most_serving(self, earliest, latest)
 
   var count = @count_spans(earliest, latest, startup_delay)
-  end = @reach(latest)
+  end = @latest_meaning(latest)
   for resize in @resizes {
     if resize.earliest > end { continue }
     is_in_doubt = earliest <= resize.latest
@@ -216,10 +133,10 @@ pub fn Fleet.headcount(
   count
 }
 
-// If the clock was set back, the times up to then may have come round again, so they could mean
-// any size up to the one that the fleet had afterwards.
-fn Fleet.reach(self, at: Moment) -> Moment {
-  if @set_back_to is some(moment) { max(at, moment + 1us) } else { at }
+// If the clock was set back, the times up to then may have come round again. So they could mean any
+// size up to the one that the fleet had afterwards, whose span begins just after that call.
+fn Fleet.latest_meaning(self, at: Moment) -> Moment {
+  if @set_back_to is some(moment) { max(at, just_after(moment)) } else { at }
 }
 
 // The headcount if every change came just after a call.
@@ -227,12 +144,12 @@ fn Fleet.count_spans(self, earliest: Moment, latest: Moment, startup_delay: Dura
   require not @spans.is_empty()
   proved require earliest <= latest
 
-  spec since = earliest - max(startup_delay - 1us, 0s)
+  spec since = terms.ready_if_there_since(earliest, startup_delay)
 
-  claim result.fewest == @smallest(since, latest)
-  claim result.most == @largest(earliest, latest)
+  claim result.fewest == terms.smallest_recorded(self, since, latest)
+  claim result.most == terms.largest_recorded(self, earliest, latest)
 
-  end = @reach(latest)
+  end = @latest_meaning(latest)
   first = @span_at(earliest)
   var count = Headcount { fewest: @ready(first, earliest, startup_delay), most: 0 }
   prove every i in 0..@spans.size {

@@ -1,6 +1,7 @@
 // The terms that the package's claims use. They're written from the spec, and call none of the code
 // that they judge.
 import ./fleet { Fleet }
+import ./fleet_terms { fewest_serving, most_serving }
 import ./settings { Metric, Settings }
 import ./steps { StepLimit }
 import ./tracking { Demand, Measurement }
@@ -119,8 +120,8 @@ pub spec fn asks_for<K: Owned>(
 
   earliest = measurement.at - settings.max_clock_skew
   latest = min(measurement.at, now)
-  fewest = fleet.fewest(earliest, latest, settings.startup_delay)
-  most = fleet.most(earliest, latest)
+  fewest = fewest_serving(fleet, earliest, latest, settings.startup_delay)
+  most = most_serving(fleet, earliest, latest)
   low = calls_for(value * max(fewest, 1), target, current, tolerance)
   high = calls_for(value * max(most, 1), target, current, tolerance)
   min(max(current, low), high)
@@ -167,7 +168,7 @@ pub spec fn could_ask_for<K: Owned>(
   current: Int,
   now: Moment,
 ) -> Int {
-  most = fleet.most(measurement.at - settings.max_clock_skew, min(measurement.at, now))
+  most = most_serving(fleet, measurement.at - settings.max_clock_skew, min(measurement.at, now))
   load = load_on(most, measurement, metric)
   calls_for(load, target_units(metric), current, settings.tolerance_percent)
 }
@@ -225,7 +226,7 @@ pub spec fn carries_average<K: Owned + Equal>(
   every measurement in measurements {
     if metric.target is :average(_)
         and is_newest(measurement, metric, measurements, now, max_clock_skew) {
-      most = fleet.most(measurement.at - max_clock_skew, min(measurement.at, now))
+      most = most_serving(fleet, measurement.at - max_clock_skew, min(measurement.at, now))
       load_on(most, measurement, metric) <= target_units(metric) * capacity
     }
   }
@@ -243,7 +244,7 @@ pub spec fn needs_all<K: Owned + Equal>(
 ) -> Bool {
   any measurement in measurements {
     earliest = measurement.at - settings.max_clock_skew
-    fewest = fleet.fewest(earliest, min(measurement.at, now), settings.startup_delay)
+    fewest = fewest_serving(fleet, earliest, min(measurement.at, now), settings.startup_delay)
     is_newest(measurement, metric, measurements, now, settings.max_clock_skew)
       and load_on(fewest, measurement, metric) > target_units(metric) * (capacity - 1)
   }
