@@ -119,18 +119,8 @@ pub fn Fleet.headcount(
   claim result.fewest == terms.fewest_serving(self, earliest, latest, startup_delay)
   claim result.most == terms.most_serving(self, earliest, latest)
 
-  var count = @count_spans(earliest, latest, startup_delay)
-  end = @latest_meaning(latest)
-  for resize in @resizes {
-    if resize.earliest > end { continue }
-    is_in_doubt = earliest <= resize.latest
-    if is_in_doubt { count.most = max(count.most, resize.larger) }
-    if is_in_doubt or earliest - resize.seen < startup_delay {
-      count.fewest = min(count.fewest, resize.smaller)
-    }
-  }
-
-  count
+  count = @count_spans(earliest, latest, startup_delay)
+  @allow_for_resizes(count, earliest, latest, startup_delay, is_size_known: false)
 }
 
 // If the clock was set back, the times up to then may have come round again. So they could mean any
@@ -179,17 +169,38 @@ fn Fleet.count_spans(self, earliest: Moment, latest: Moment, startup_delay: Dura
   count
 }
 
+// Widens a headcount for the changes that may have come later than their spans say. What one added
+// is starting from the call that saw it, and while it's in doubt, the fleet may have had either
+// size. If the size is known, as a call's own is, none is in doubt.
+fn Fleet.allow_for_resizes(
+  self,
+  take count: Headcount,
+  earliest: Moment,
+  latest: Moment,
+  startup_delay: Duration,
+  is_size_known: Bool,
+) -> Headcount {
+  end = @latest_meaning(latest)
+  for resize in @resizes {
+    if resize.earliest > end { continue }
+    is_in_doubt = not is_size_known and earliest <= resize.latest
+    if is_in_doubt { count.most = max(count.most, resize.larger) }
+    if is_in_doubt or earliest - resize.seen < startup_delay {
+      count.fewest = min(count.fewest, resize.smaller)
+    }
+  }
+
+  count
+}
+
 // How much of the latest capacity is still starting.
 pub fn Fleet.starting(self, now: Moment, startup_delay: Duration) -> Size {
   proved require not @spans.is_empty()
 
   last = @spans.size - 1
-  var ready = @ready(last, now, startup_delay)
-  for resize in @resizes {
-    if now - resize.seen < startup_delay { ready = min(ready, resize.smaller) }
-  }
-
-  @spans[last].capacity - ready
+  ordered = @spans[last].capacity
+  count = Headcount { fewest: @ready(last, now, startup_delay), most: ordered }
+  ordered - @allow_for_resizes(count, now, now, startup_delay, is_size_known: true).fewest
 }
 
 fn Fleet.span_at(self, at: Moment) -> Size {
