@@ -18,10 +18,10 @@ import ./rules/schedule_terms { is_floor, is_in_force, is_next, is_valid_schedul
 import ./rules/settings as config
 import ./rules/steps
 import ./rules/terms {
-  carries, carries_average, is_blind_call, is_hungriest, is_measured, is_valid, is_within,
-  lacks_required_data, needs_all, needs_no_more, permits, real_size, still_matters, within_bounds,
+  carries, inputs_of, is_blind, is_hungriest, is_valid, is_within, missing_keys, needs_all,
+  needs_no_more, permits, real_size, still_matters,
 }
-import ./rules/tracking
+import ./rules/tracking { Inputs }
 import ./rules/window { Window }
 
 pub type Amount = config.Amount
@@ -79,8 +79,7 @@ pub spec fn Policy.needs_no_more(
   current: Int,
   now: Moment,
 ) -> Bool {
-  from = within_bounds(@settings, current)
-  needs_no_more(capacity, @settings.metrics, measurements, @settings, state.fleet, from, now)
+  needs_no_more(inputs_of(@settings, measurements, current, now), state.fleet, capacity)
 }
 
 // What one call leaves for the next. Keep one for each fleet.
@@ -261,11 +260,11 @@ pub fn Policy.decide<K: Owned + Equal + Copy>(
   current: Int,
   now: Moment,
 ) -> Decision<K> {
-  spec from = within_bounds(@settings, current)
-  spec is_blind = is_blind_call(@settings, measurements, now)
+  spec inputs = inputs_of(@settings, measurements, current, now)
+  spec from = inputs.current
 
   claim @settings.min <= result.capacity <= @settings.max
-  claim if lacks_required_data(@settings, measurements, now) { result.capacity >= from }
+  claim if is_blind(inputs) { result.capacity >= from }
   claim permits(@settings.up_step, from, result.capacity - from)
   claim permits(@settings.down_step, from, from - result.capacity)
 
@@ -279,38 +278,27 @@ pub fn Policy.decide<K: Owned + Equal + Copy>(
     or not permits(@settings.up_step, from, result.capacity + 1 - from)
 
   // Only the step limit keeps a blind call below the fallback.
-  spec fallback = if is_blind { @settings.fallback else 0 } else { 0 }
+  spec fallback = if is_blind(inputs) { @settings.fallback else 0 } else { 0 }
   claim result.capacity >= fallback
     or not permits(@settings.up_step, from, result.capacity + 1 - from)
 
   // The reason says whether it got there, unless the clamp made the whole change.
   spec is_only_clamped = result.capacity == from and from != current
   claim (result.reason is :fallback)
-    == (is_blind and @settings.fallback == result.capacity and not is_only_clamped)
+    == (is_blind(inputs) and @settings.fallback == result.capacity and not is_only_clamped)
   claim if result.capacity < fallback and not is_only_clamped { result.reason is :up_step }
 
   // The most that may be recommended without a load that needs it.
   spec allowed = max(from, max(floor, fallback))
 
   // The demand is exactly what the hungriest metric asks for.
-  claim is_hungriest(
-    result.demand, @settings.metrics, measurements, @settings, result.state.fleet, from, now,
-  )
-  claim result.missing
-    == @settings.metrics
-      .filter(
-        metric => metric.is_required
-          and not is_measured(metric, measurements, now, @settings.max_clock_skew)
-      )
-      .map(metric => metric.key)
+  claim is_hungriest(inputs, result.state.fleet, @settings.metrics, result.demand)
+  claim result.missing == missing_keys(inputs, @settings.metrics)
 
   // Scaling down never overloads what's left.
   claim if result.capacity < from {
     every metric in @settings.metrics {
-      carries(result.capacity, metric, measurements, now, @settings.max_clock_skew)
-        and carries_average(
-          result.capacity, metric, measurements, result.state.fleet, now, @settings.max_clock_skew,
-        )
+      carries(inputs, result.state.fleet, metric, result.capacity)
     }
   }
 
@@ -318,7 +306,7 @@ pub fn Policy.decide<K: Owned + Equal + Copy>(
   // what's still starting will cover.
   claim if result.capacity > allowed {
     any metric in @settings.metrics {
-      needs_all(result.capacity, metric, measurements, @settings, result.state.fleet, now)
+      needs_all(inputs, result.state.fleet, metric, result.capacity)
     }
   }
 
@@ -370,7 +358,7 @@ pub fn Policy.decide<K: Owned + Equal + Copy>(
     result.capacity <= max(demand.capacity, @settings.min)
       or result.capacity <= floor
       or not permits(@settings.down_step, from, from - result.capacity + 1)
-      or lacks_required_data(@settings, measurements, now)
+      or is_blind(inputs)
       or (old state).renews(@settings.down_window, now, result.capacity)
       or (@settings.down_window > 0s
         and ((old state).is_new()
@@ -383,7 +371,7 @@ pub fn Policy.decide<K: Owned + Equal + Copy>(
   }
 
   // Nor below the current capacity, if the state is new or the call was held for missing data.
-  claim if is_blind or ((old state).is_new() and @settings.down_window > 0s) {
+  claim if is_blind(inputs) or ((old state).is_new() and @settings.down_window > 0s) {
     result.capacity >= from and result.state.remembers(now, from)
   }
 
@@ -397,7 +385,7 @@ pub fn Policy.decide<K: Owned + Equal + Copy>(
 
   // The first call after a pause takes the last demand before it as made again.
   spec asked = result.demand?.capacity else from
-  claim result.state.last_demanded(now, if is_blind { max(asked, from) } else { asked })
+  claim result.state.last_demanded(now, if is_blind(inputs) { max(asked, from) } else { asked })
   claim every demand: Int {
     if (old state).renews(@settings.down_window, now, demand) {
       result.capacity >= min(from, demand) and result.state.remembers(now, demand)
@@ -407,7 +395,7 @@ pub fn Policy.decide<K: Owned + Equal + Copy>(
   // Likewise the most that a call could have asked for limits any rise above the floor and a blind
   // call's fallback, unless it was blind.
   claim every capacity: Size {
-    if not is_blind and @needs_no_more(capacity, measurements, result.state, current, now) {
+    if not is_blind(inputs) and @needs_no_more(capacity, measurements, result.state, current, now) {
       result.state.remembers_dip(now, capacity)
     }
   }
@@ -426,7 +414,7 @@ pub fn Policy.decide<K: Owned + Equal + Copy>(
     every demand: Int {
       if result.state.remembers(since, demand) and not (old state).remembers(since, demand) {
         demand <= (result.demand?.capacity else from)
-          or (demand <= from and (is_blind or (old state).is_new()))
+          or (demand <= from and (is_blind(inputs) or (old state).is_new()))
           or (old state).renews(@settings.down_window, now, demand)
       }
     }
@@ -435,7 +423,7 @@ pub fn Policy.decide<K: Owned + Equal + Copy>(
   claim every since: Moment {
     every dip: Int {
       if result.state.remembers_dip(since, dip) and not (old state).remembers_dip(since, dip) {
-        not is_blind
+        not is_blind(inputs)
           and asked <= dip
           and @needs_no_more(dip, measurements, result.state, current, now)
       }
@@ -455,7 +443,10 @@ pub fn Policy.decide<K: Owned + Equal + Copy>(
   clamped: Size = min(max(current, @settings.min), @settings.max)
   state.advance_windows(@settings, clamped, now)
   state.advance_fleet(current, now, @settings.lookback())
-  survey = tracking.survey(@settings, measurements, state.fleet, clamped, now)
+  survey = tracking.survey(
+    Inputs { settings: @settings, measurements, current: clamped, now },
+    state.fleet,
+  )
   scheduled = schedule.floor(@settings.schedule, @zone, @settings.startup_delay, now)
   situation = limits.Situation {
     current: clamped,

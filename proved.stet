@@ -2,9 +2,10 @@
 // Each function makes some calls in turn, from any state, and returns true if they kept its law.
 import ./autoscale { Decision, Measurement, Policy, Settings, State }
 import ./rules/terms {
-  is_blind_call, is_newest, is_usable, is_within, load_on, permits, real_size, still_matters,
+  inputs_of, is_blind, is_newest, is_usable, is_within, load_on, permits, real_size, still_matters,
   target_units,
 }
+import ./rules/tracking { Inputs }
 
 // Each call has its own policy, and may come at any time, even before the one that it follows.
 pub data Call {
@@ -22,7 +23,11 @@ fn Call.clamped(self) -> Int { @current.clamp(@policy.settings.min, @policy.sett
 
 fn floor_of(decision: Decision<Text>) -> Int { decision.scheduled?.capacity else 0 }
 
-spec fn Call.is_blind(self) -> Bool { is_blind_call(@policy.settings, @measurements, @now) }
+spec fn Call.inputs(self) -> Inputs<Text> {
+  inputs_of(@policy.settings, @measurements, @current, @now)
+}
+
+spec fn Call.is_blind(self) -> Bool { is_blind(@inputs()) }
 
 // The most that a call may recommend without a load that needs it: its current capacity, the floor,
 // or if it's blind, the fallback.
@@ -192,7 +197,7 @@ spec fn Call.is_covered(self, first: Call) -> Bool {
   settings = @policy.settings
   every metric in settings.metrics {
     every measurement in @measurements {
-      if is_usable(measurement, metric, @now, settings.max_clock_skew) {
+      if is_usable(@inputs(), measurement, metric) {
         elapsed = measurement.at - first.now
         (elapsed == 0s or 0s < elapsed < settings.startup_delay)
           and load_on(first.current, measurement, metric) <= target_units(metric) * @clamped()
@@ -235,7 +240,7 @@ spec fn Call.carries(self, capacity: Int, units: Int, first: Call, second: Call)
   settings = @policy.settings
   every metric in settings.metrics {
     every measurement in @measurements {
-      if is_newest(measurement, metric, @measurements, @now, settings.max_clock_skew)
+      if is_newest(@inputs(), measurement, metric)
           and first.now < measurement.at
           and measurement.at - second.now < settings.max_clock_skew {
         load_on(real_size(units), measurement, metric) <= target_units(metric) * capacity
@@ -250,7 +255,7 @@ spec fn Call.needs(self, capacity: Int, units: Int, first: Call, second: Call) -
   settings = @policy.settings
   any metric in settings.metrics {
     any measurement in @measurements {
-      is_newest(measurement, metric, @measurements, @now, settings.max_clock_skew)
+      is_newest(@inputs(), measurement, metric)
         and (measurement.at <= first.now
           or measurement.at - second.now >= settings.max_clock_skew + settings.startup_delay
           or load_on(real_size(units), measurement, metric) > target_units(metric) * (capacity - 1))

@@ -4,7 +4,7 @@ import ./fleet { Fleet }
 import ./fleet_terms { fewest_serving, most_serving }
 import ./settings { Metric, Settings }
 import ./steps { StepLimit }
-import ./tracking { Demand, Measurement }
+import ./tracking { Demand, Inputs, Measurement }
 
 pub spec fn is_valid<K: Owned + Equal>(settings: Settings<K>) -> Bool {
   metrics = settings.metrics
@@ -30,8 +30,14 @@ pub spec fn target_units<K: Owned>(metric: Metric<K>) -> Int {
   }
 }
 
-pub spec fn within_bounds<K: Owned>(settings: Settings<K>, capacity: Int) -> Int {
-  min(max(capacity, settings.min), settings.max)
+// The inputs of a call that passes these, with its current capacity clamped to the bounds.
+pub spec fn inputs_of<K: Owned>(
+  settings: Settings<K>,
+  measurements: [Measurement<K>],
+  current: Int,
+  now: Moment,
+) -> Inputs<K> {
+  Inputs { settings, measurements, current: min(max(current, settings.min), settings.max), now }
 }
 
 // How many units a caller has, whatever the bounds. A number that no fleet could have is taken to
@@ -39,61 +45,91 @@ pub spec fn within_bounds<K: Owned>(settings: Settings<K>, capacity: Int) -> Int
 pub spec fn real_size(current: Int) -> Int { min(max(current, 0), Size.largest()) }
 
 pub spec fn is_usable<K: Owned + Equal>(
+  inputs: Inputs<K>,
   measurement: Measurement<K>,
   metric: Metric<K>,
-  now: Moment,
-  max_clock_skew: Duration,
 ) -> Bool {
-  age = now.micros() - measurement.at.micros()
+  age = inputs.now.micros() - measurement.at.micros()
   measurement.key == metric.key
     and measurement.value >= 0
-    and -max_clock_skew.micros() <= age <= metric.max_age.micros()
+    and -inputs.settings.max_clock_skew.micros() <= age <= metric.max_age.micros()
 }
 
-pub spec fn is_measured<K: Owned + Equal>(
-  metric: Metric<K>,
-  measurements: [Measurement<K>],
-  now: Moment,
-  max_clock_skew: Duration,
-) -> Bool {
-  any measurement in measurements { is_usable(measurement, metric, now, max_clock_skew) }
+pub spec fn is_measured<K: Owned + Equal>(inputs: Inputs<K>, metric: Metric<K>) -> Bool {
+  any measurement in inputs.measurements { is_usable(inputs, measurement, metric) }
 }
 
-pub spec fn is_unmeasured<K: Owned + Equal>(
-  metrics: [Metric<K>],
-  measurements: [Measurement<K>],
-  now: Moment,
-  max_clock_skew: Duration,
-) -> Bool {
-  every metric in metrics { not is_measured(metric, measurements, now, max_clock_skew) }
+spec fn is_unmeasured<K: Owned + Equal>(inputs: Inputs<K>, metrics: [Metric<K>]) -> Bool {
+  every metric in metrics { not is_measured(inputs, metric) }
+}
+
+spec fn is_missing<K: Owned + Equal>(inputs: Inputs<K>, metric: Metric<K>) -> Bool {
+  metric.is_required and not is_measured(inputs, metric)
+}
+
+pub spec fn missing_keys<K: Owned + Equal + Copy>(inputs: Inputs<K>, metrics: [Metric<K>]) -> [K] {
+  metrics.filter(metric => is_missing(inputs, metric)).map(metric => metric.key)
+}
+
+pub spec fn is_blind<K: Owned + Equal>(inputs: Inputs<K>) -> Bool {
+  metrics = inputs.settings.metrics
+  (any metric in metrics { is_missing(inputs, metric) }) or is_unmeasured(inputs, metrics)
 }
 
 pub spec fn is_newest<K: Owned + Equal>(
+  inputs: Inputs<K>,
   measurement: Measurement<K>,
   metric: Metric<K>,
-  measurements: [Measurement<K>],
-  now: Moment,
-  max_clock_skew: Duration,
 ) -> Bool {
-  is_usable(measurement, metric, now, max_clock_skew) and every other in measurements {
-    if is_usable(other, metric, now, max_clock_skew) { other.at <= measurement.at }
+  is_usable(inputs, measurement, metric) and every other in inputs.measurements {
+    if is_usable(inputs, other, metric) { other.at <= measurement.at }
   }
 }
 
 // Whether this is the measurement that a metric goes by: its newest, and the highest in a tie.
 pub spec fn is_chosen<K: Owned + Equal>(
+  inputs: Inputs<K>,
   measurement: Measurement<K>,
   metric: Metric<K>,
-  measurements: [Measurement<K>],
-  now: Moment,
-  max_clock_skew: Duration,
 ) -> Bool {
-  is_newest(measurement, metric, measurements, now, max_clock_skew)
-    and every other in measurements {
-      if is_usable(other, metric, now, max_clock_skew) and other.at == measurement.at {
-        other.value <= measurement.value
-      }
+  is_newest(inputs, measurement, metric) and every other in inputs.measurements {
+    if is_usable(inputs, other, metric) and other.at == measurement.at {
+      other.value <= measurement.value
     }
+  }
+}
+
+// The whole fleet's load, if this many units were carrying it when the measurement was taken.
+pub spec fn load_on<K: Owned>(units: Int, measurement: Measurement<K>, metric: Metric<K>) -> Int {
+  measurement.value.units * (if metric.target is :average(_) { max(units, 1) } else { 1 })
+}
+
+// The load if nothing that could still have been starting was carrying any, whenever a resize came.
+spec fn lightest_load<K: Owned>(
+  inputs: Inputs<K>,
+  fleet: Fleet,
+  measurement: Measurement<K>,
+  metric: Metric<K>,
+) -> Int {
+  earliest = measurement.at - inputs.settings.max_clock_skew
+  latest = min(measurement.at, inputs.now)
+  load_on(
+    fewest_serving(fleet, earliest, latest, inputs.settings.startup_delay),
+    measurement,
+    metric,
+  )
+}
+
+// The load if all that had been ordered was carrying some, whenever a resize came.
+spec fn heaviest_load<K: Owned>(
+  inputs: Inputs<K>,
+  fleet: Fleet,
+  measurement: Measurement<K>,
+  metric: Metric<K>,
+) -> Int {
+  earliest = measurement.at - inputs.settings.max_clock_skew
+  latest = min(measurement.at, inputs.now)
+  load_on(most_serving(fleet, earliest, latest), measurement, metric)
 }
 
 // The capacity that a total load calls for. One within the tolerance calls for no change.
@@ -106,147 +142,92 @@ pub spec fn calls_for(load: Int, target: Int, current: Int, tolerance_percent: I
 // The capacity that one measurement asks for. An average could be over any number of units in a
 // range, and asks for the smallest change that any of them calls for.
 pub spec fn asks_for<K: Owned>(
+  inputs: Inputs<K>,
+  fleet: Fleet,
   measurement: Measurement<K>,
   metric: Metric<K>,
-  settings: Settings<K>,
-  fleet: Fleet,
-  current: Int,
-  now: Moment,
 ) -> Int {
-  value = measurement.value.units
-  target = target_units(metric)
-  tolerance = settings.tolerance_percent
-  if metric.target is :per_unit(_) { return calls_for(value, target, current, tolerance) }
+  load = lightest_load(inputs, fleet, measurement, metric)
+  low = calls_for(load, target_units(metric), inputs.current, inputs.settings.tolerance_percent)
+  min(max(inputs.current, low), could_ask_for(inputs, fleet, measurement, metric))
+}
 
-  earliest = measurement.at - settings.max_clock_skew
-  latest = min(measurement.at, now)
-  fewest = fewest_serving(fleet, earliest, latest, settings.startup_delay)
-  most = most_serving(fleet, earliest, latest)
-  low = calls_for(value * max(fewest, 1), target, current, tolerance)
-  high = calls_for(value * max(most, 1), target, current, tolerance)
-  min(max(current, low), high)
+// The capacity that it calls for if an average is over the most units that it could be.
+pub spec fn could_ask_for<K: Owned>(
+  inputs: Inputs<K>,
+  fleet: Fleet,
+  measurement: Measurement<K>,
+  metric: Metric<K>,
+) -> Int {
+  load = heaviest_load(inputs, fleet, measurement, metric)
+  calls_for(load, target_units(metric), inputs.current, inputs.settings.tolerance_percent)
 }
 
 // Whether one of these metrics asks for this demand under its name, and none asks for more. There's
 // no demand only if none of them was measured.
 pub spec fn is_hungriest<K: Owned + Equal>(
-  hungriest: Demand<K>?,
-  metrics: [Metric<K>],
-  measurements: [Measurement<K>],
-  settings: Settings<K>,
+  inputs: Inputs<K>,
   fleet: Fleet,
-  current: Int,
-  now: Moment,
+  metrics: [Metric<K>],
+  hungriest: Demand<K>?,
 ) -> Bool {
-  skew = settings.max_clock_skew
-  demand = hungriest
-    else return every metric in metrics { not is_measured(metric, measurements, now, skew) }
+  demand = hungriest else return is_unmeasured(inputs, metrics)
 
   is_asked_for = any metric in metrics {
-    metric.key == demand.metric and any measurement in measurements {
-      is_chosen(measurement, metric, measurements, now, skew)
-        and asks_for(measurement, metric, settings, fleet, current, now) == demand.capacity
+    metric.key == demand.metric and any measurement in inputs.measurements {
+      is_chosen(inputs, measurement, metric)
+        and asks_for(inputs, fleet, measurement, metric) == demand.capacity
     }
   }
 
   is_asked_for and every metric in metrics {
-    every measurement in measurements {
-      if is_chosen(measurement, metric, measurements, now, skew) {
-        asks_for(measurement, metric, settings, fleet, current, now) <= demand.capacity
+    every measurement in inputs.measurements {
+      if is_chosen(inputs, measurement, metric) {
+        asks_for(inputs, fleet, measurement, metric) <= demand.capacity
       }
     }
   }
 }
 
-// The capacity that one measurement calls for if an average is over the most units that it could
-// be.
-pub spec fn could_ask_for<K: Owned>(
-  measurement: Measurement<K>,
-  metric: Metric<K>,
-  settings: Settings<K>,
-  fleet: Fleet,
-  current: Int,
-  now: Moment,
-) -> Int {
-  most = most_serving(fleet, measurement.at - settings.max_clock_skew, min(measurement.at, now))
-  load = load_on(most, measurement, metric)
-  calls_for(load, target_units(metric), current, settings.tolerance_percent)
-}
-
-// Whether none of these metrics needed more than this capacity, whichever size an average was of.
+// Whether no metric needed more than this capacity, whichever size an average was of.
 pub spec fn needs_no_more<K: Owned + Equal>(
-  capacity: Int,
-  metrics: [Metric<K>],
-  measurements: [Measurement<K>],
-  settings: Settings<K>,
+  inputs: Inputs<K>,
   fleet: Fleet,
-  current: Int,
-  now: Moment,
+  capacity: Int,
 ) -> Bool {
-  every metric in metrics {
-    every measurement in measurements {
-      if is_chosen(measurement, metric, measurements, now, settings.max_clock_skew) {
-        could_ask_for(measurement, metric, settings, fleet, current, now) <= capacity
+  every metric in inputs.settings.metrics {
+    every measurement in inputs.measurements {
+      if is_chosen(inputs, measurement, metric) {
+        could_ask_for(inputs, fleet, measurement, metric) <= capacity
       }
     }
   }
 }
 
-// Whether this capacity keeps a total's newest measurement at or under its target.
+// Whether this capacity keeps a metric at or under its target, even with the heaviest load.
 pub spec fn carries<K: Owned + Equal>(
-  capacity: Int,
-  metric: Metric<K>,
-  measurements: [Measurement<K>],
-  now: Moment,
-  max_clock_skew: Duration,
-) -> Bool {
-  every measurement in measurements {
-    if metric.target is :per_unit(_)
-        and is_newest(measurement, metric, measurements, now, max_clock_skew) {
-      measurement.value.units <= target_units(metric) * capacity
-    }
-  }
-}
-
-// The whole fleet's load, if this many units were carrying it when the measurement was taken.
-pub spec fn load_on<K: Owned>(units: Int, measurement: Measurement<K>, metric: Metric<K>) -> Int {
-  measurement.value.units * (if metric.target is :average(_) { max(units, 1) } else { 1 })
-}
-
-// Whether this capacity keeps an average at or under its target, even if all that had been ordered
-// was carrying load when it was measured, and whenever a resize came.
-pub spec fn carries_average<K: Owned + Equal>(
-  capacity: Int,
-  metric: Metric<K>,
-  measurements: [Measurement<K>],
+  inputs: Inputs<K>,
   fleet: Fleet,
-  now: Moment,
-  max_clock_skew: Duration,
+  metric: Metric<K>,
+  capacity: Int,
 ) -> Bool {
-  every measurement in measurements {
-    if metric.target is :average(_)
-        and is_newest(measurement, metric, measurements, now, max_clock_skew) {
-      most = most_serving(fleet, measurement.at - max_clock_skew, min(measurement.at, now))
-      load_on(most, measurement, metric) <= target_units(metric) * capacity
+  every measurement in inputs.measurements {
+    if is_newest(inputs, measurement, metric) {
+      heaviest_load(inputs, fleet, measurement, metric) <= target_units(metric) * capacity
     }
   }
 }
 
-// Whether a metric needs the last unit of this capacity, even if nothing that could still have been
-// starting was carrying load when it was measured, and whenever a resize came.
+// Whether a metric needs the last unit of this capacity, even with the lightest load.
 pub spec fn needs_all<K: Owned + Equal>(
-  capacity: Int,
-  metric: Metric<K>,
-  measurements: [Measurement<K>],
-  settings: Settings<K>,
+  inputs: Inputs<K>,
   fleet: Fleet,
-  now: Moment,
+  metric: Metric<K>,
+  capacity: Int,
 ) -> Bool {
-  any measurement in measurements {
-    earliest = measurement.at - settings.max_clock_skew
-    fewest = fewest_serving(fleet, earliest, min(measurement.at, now), settings.startup_delay)
-    is_newest(measurement, metric, measurements, now, settings.max_clock_skew)
-      and load_on(fewest, measurement, metric) > target_units(metric) * (capacity - 1)
+  any measurement in inputs.measurements {
+    is_newest(inputs, measurement, metric)
+      and lightest_load(inputs, fleet, measurement, metric) > target_units(metric) * (capacity - 1)
   }
 }
 
@@ -258,25 +239,6 @@ pub spec fn still_matters<K: Owned>(at: Moment, settings: Settings<K>, now: Mome
         + settings.max_clock_skew.micros()
         + settings.startup_delay.micros()
   }
-}
-
-pub spec fn lacks_required_data<K: Owned + Equal>(
-  settings: Settings<K>,
-  measurements: [Measurement<K>],
-  now: Moment,
-) -> Bool {
-  any metric in settings.metrics {
-    metric.is_required and not is_measured(metric, measurements, now, settings.max_clock_skew)
-  }
-}
-
-pub spec fn is_blind_call<K: Owned + Equal>(
-  settings: Settings<K>,
-  measurements: [Measurement<K>],
-  now: Moment,
-) -> Bool {
-  lacks_required_data(settings, measurements, now)
-    or is_unmeasured(settings.metrics, measurements, now, settings.max_clock_skew)
 }
 
 pub spec fn permits(limit: StepLimit, from: Int, change: Int) -> Bool {

@@ -2,11 +2,20 @@
 import ./fleet { Fleet, Headcount }
 import ./settings { Amount, Metric, Settings, Target }
 import ./terms {
-  asks_for, calls_for, carries, carries_average, could_ask_for, is_chosen, is_hungriest,
-  is_measured, is_usable, is_valid, lacks_required_data, needs_all, needs_no_more,
+  asks_for, calls_for, carries, could_ask_for, is_blind, is_chosen, is_hungriest, is_measured,
+  is_usable, is_valid, missing_keys, needs_all, needs_no_more,
 }
 
 pub data Measurement<K: Owned> { key: K, value: Amount, at: Moment }
+
+// What one call has to go by, apart from its state.
+pub data Inputs<K: Owned> {
+  settings: read Settings<K>,
+  measurements: [Measurement<K>],
+  // This has already been clamped to the bounds.
+  current: Size,
+  now: Moment,
+}
 
 // The capacity that a metric asks for, before any bound, window or step limit.
 pub data Demand<K: Owned> { metric: K, capacity: Size }
@@ -24,80 +33,37 @@ pub data Survey<K: Owned> {
 // then be higher than what was measured.
 pub fn Survey.is_blind(self) -> Bool { @hungriest is none or not @missing.is_empty() }
 
-pub fn survey<K: Owned + Equal + Copy>(
-  settings: Settings<K>,
-  measurements: [Measurement<K>],
-  fleet: Fleet,
-  current: Size,
-  now: Moment,
-) -> Survey<K> {
-  proved require is_valid(settings) and not fleet.spans.is_empty()
+pub fn survey<K: Owned + Equal + Copy>(inputs: Inputs<K>, fleet: Fleet) -> Survey<K> {
+  spec metrics = inputs.settings.metrics
 
-  claim lacks_required_data(settings, measurements, now) == not result.missing.is_empty()
-  claim is_hungriest(
-    result.hungriest, settings.metrics, measurements, settings, fleet, current, now,
-  )
+  proved require is_valid(inputs.settings) and not fleet.spans.is_empty()
+
+  claim result.is_blind() == is_blind(inputs)
+  claim result.missing == missing_keys(inputs, metrics)
+  claim is_hungriest(inputs, fleet, metrics, result.hungriest)
   claim result.asks() <= result.could_ask_for
   claim every capacity: Size {
-    (result.could_ask_for <= capacity)
-      == needs_no_more(capacity, settings.metrics, measurements, settings, fleet, current, now)
+    (result.could_ask_for <= capacity) == needs_no_more(inputs, fleet, capacity)
   }
 
-  claim result.missing
-    == settings.metrics
-      .filter(
-        metric => metric.is_required
-          and not is_measured(metric, measurements, now, settings.max_clock_skew)
-      )
-      .map(metric => metric.key)
-  claim if result.asks() < current {
-    every metric in settings.metrics {
-      carries(result.asks(), metric, measurements, now, settings.max_clock_skew)
-        and carries_average(
-          result.asks(),
-          metric,
-          measurements,
-          fleet,
-          now,
-          settings.max_clock_skew,
-        )
-    }
+  claim if result.asks() < inputs.current {
+    every metric in metrics { carries(inputs, fleet, metric, result.asks()) }
   }
 
-  claim if result.asks() > current {
-    any metric in settings.metrics {
-      needs_all(result.asks(), metric, measurements, settings, fleet, now)
-    }
+  claim if result.asks() > inputs.current {
+    any metric in metrics { needs_all(inputs, fleet, metric, result.asks()) }
   }
 
   var found = Survey<K> {}
-  for at, metric in settings.metrics {
+  for at, metric in inputs.settings.metrics {
     // The survey is right for the metrics so far.
-    invariant is_hungriest(
-      found.hungriest,
-      settings.metrics[..at],
-      measurements,
-      settings,
-      fleet,
-      current,
-      now,
-    )
-
-    invariant if found.asks() < current {
-      every earlier in settings.metrics[..at] {
-        carries(found.asks(), earlier, measurements, now, settings.max_clock_skew)
-          and carries_average(
-            found.asks(),
-            earlier,
-            measurements,
-            fleet,
-            now,
-            settings.max_clock_skew,
-          )
-      }
+    invariant found.missing == missing_keys(inputs, metrics[..at])
+    invariant is_hungriest(inputs, fleet, metrics[..at], found.hungriest)
+    invariant if found.asks() < inputs.current {
+      every earlier in metrics[..at] { carries(inputs, fleet, earlier, found.asks()) }
     }
 
-    request = request_of(metric, settings, measurements, fleet, current, now) else {
+    request = request_of(inputs, fleet, metric) else {
       if metric.is_required { found.missing.push(metric.key) }
       continue
     }
@@ -118,39 +84,34 @@ data Request { capacity: Size, could_ask_for: Size }
 
 // Returns none if the metric has no usable measurement.
 fn request_of<K: Owned + Equal + Copy>(
-  metric: Metric<K>,
-  settings: Settings<K>,
-  measurements: [Measurement<K>],
+  inputs: Inputs<K>,
   fleet: Fleet,
-  current: Size,
-  now: Moment,
+  metric: Metric<K>,
 ) -> Request? {
-  proved require is_valid(settings) and metric.target.amount() > 0 and not fleet.spans.is_empty()
+  proved require is_valid(inputs.settings) and metric.target.amount() > 0
+  proved require not fleet.spans.is_empty()
 
-  claim (result is not none) == is_measured(metric, measurements, now, settings.max_clock_skew)
-  claim if result?.capacity is some(capacity) and capacity < current {
-    carries(capacity, metric, measurements, now, settings.max_clock_skew)
-      and carries_average(capacity, metric, measurements, fleet, now, settings.max_clock_skew)
+  claim (result is not none) == is_measured(inputs, metric)
+  claim if result?.capacity is some(capacity) and capacity < inputs.current {
+    carries(inputs, fleet, metric, capacity)
   }
 
-  claim if result?.capacity is some(capacity) and capacity > current {
-    needs_all(capacity, metric, measurements, settings, fleet, now)
+  claim if result?.capacity is some(capacity) and capacity > inputs.current {
+    needs_all(inputs, fleet, metric, capacity)
   }
 
   claim if result is some(request) {
-    (any measurement in measurements {
-      is_chosen(measurement, metric, measurements, now, settings.max_clock_skew)
-    })
-      and every measurement in measurements {
-        if is_chosen(measurement, metric, measurements, now, settings.max_clock_skew) {
-          request.capacity == asks_for(measurement, metric, settings, fleet, current, now)
-            and request.could_ask_for
-              == could_ask_for(measurement, metric, settings, fleet, current, now)
+    (any measurement in inputs.measurements { is_chosen(inputs, measurement, metric) })
+      and every measurement in inputs.measurements {
+        if is_chosen(inputs, measurement, metric) {
+          request.capacity == asks_for(inputs, fleet, measurement, metric)
+            and request.could_ask_for == could_ask_for(inputs, fleet, measurement, metric)
         }
       }
   }
 
-  measurement = try newest(metric, measurements, now, settings.max_clock_skew)
+  Inputs { settings, current, now, .. } = inputs
+  measurement = try newest(inputs, metric)
 
   // If its clock is ahead, a measurement may be from before a change that it's dated after.
   earliest = measurement.at - settings.max_clock_skew
@@ -163,23 +124,18 @@ fn request_of<K: Owned + Equal + Copy>(
   }
 }
 
-fn newest<K: Owned + Equal + Copy>(
-  metric: Metric<K>,
-  measurements: [Measurement<K>],
-  now: Moment,
-  max_clock_skew: Duration,
-) -> Measurement<K>? {
-  claim (result is not none) == is_measured(metric, measurements, now, max_clock_skew)
+fn newest<K: Owned + Equal + Copy>(inputs: Inputs<K>, metric: Metric<K>) -> Measurement<K>? {
+  claim (result is not none) == is_measured(inputs, metric)
   claim if result is some(found) {
-    is_usable(found, metric, now, max_clock_skew) and measurements.has(found)
+    is_usable(inputs, found, metric) and inputs.measurements.has(found)
   }
 
-  claim every other in measurements {
-    if is_usable(other, metric, now, max_clock_skew) {
-      result is some(found) and not supersedes(other, found)
-    }
+  claim every other in inputs.measurements {
+    if is_usable(inputs, other, metric) { result is some(found) and not supersedes(other, found) }
   }
 
+  Inputs { settings, measurements, now, .. } = inputs
+  max_clock_skew = settings.max_clock_skew
   var best: Measurement<K>? = none
   for measurement in measurements {
     // Monitoring systems report "unknown" as -1, which mustn't be taken for an idle fleet.
