@@ -18,11 +18,13 @@ import ./rules/schedule_terms { is_floor, is_in_force, is_next, is_valid_schedul
 import ./rules/settings as config
 import ./rules/steps
 import ./rules/terms {
-  carries, inputs_of, is_blind, is_hungriest, is_valid, is_within, missing_keys, needs_all,
-  needs_no_more, permits, real_size, still_matters,
+  allows_one_less, allows_one_more, carries, inputs_of, is_blind, is_hungriest, is_valid, is_within,
+  missing_keys, needs_all, needs_no_more, permits, real_size, still_matters,
 }
 import ./rules/tracking { Inputs }
 import ./rules/window { Window }
+
+part rules/state_terms
 
 pub type Amount = config.Amount
 pub type Demand<K: Owned> = tracking.Demand<K>
@@ -62,26 +64,6 @@ pub fn Policy.new(take settings: Settings<K>) -> Policy<K> fails SettingsError {
   Policy { settings, zone }
 }
 
-pub spec fn Policy.is_in_force(self, entry: Entry, now: Moment) -> Bool {
-  is_in_force(entry, @zone, @settings.startup_delay, now)
-}
-
-// This holds of any two policies that `Policy.new` made with the same `time_zone`.
-pub spec fn Policy.has_zone_of(self, other: Policy<K>) -> Bool { identical(@zone, other.zone) }
-
-// Whether the call that left this state needed no more than this capacity, whichever size its
-// averages were of.
-pub spec fn Policy.needs_no_more(
-  self,
-  capacity: Int,
-  measurements: [Measurement<K>],
-  state: State,
-  current: Int,
-  now: Moment,
-) -> Bool {
-  needs_no_more(inputs_of(@settings, measurements, current, now), state.fleet, capacity)
-}
-
 // What one call leaves for the next. Keep one for each fleet.
 pub type State {
   // The scale-down window, and the scale-up one.
@@ -99,58 +81,6 @@ pub fn State.new() -> State {
   claim result.is_new() and every at: Moment { not result.has_seen(at) }
 
   State { peaks: Window {}, dips: Window {}, fleet: Fleet.new() }
-}
-
-pub spec fn State.is_new(self) -> Bool { @peaks.samples.is_empty() }
-
-// Whether a demand at least this high is remembered, from this time or later.
-pub spec fn State.remembers(self, since: Moment, demand: Int) -> Bool {
-  @peaks.has_peak(since, demand)
-}
-
-// Whether the scale-up window remembers a call, from this time or later, that could have asked for
-// no more than this.
-pub spec fn State.remembers_dip(self, since: Moment, capacity: Int) -> Bool {
-  @dips.has_dip(since, capacity)
-}
-
-// Whether the latest call came at this moment, and counted as this demand.
-pub spec fn State.last_demanded(self, at: Moment, demand: Int) -> Bool {
-  @peaks.samples.last() is some(last) and last.at == at and last.capacity == demand
-}
-
-// Whether a call at this time ends a pause, which brings back a demand at least this high.
-pub spec fn State.renews(self, window: Duration, now: Moment, demand: Int) -> Bool {
-  @peaks.samples.last() is some(last) and 0s < window < now - last.at and last.capacity >= demand
-}
-
-// Whether the latest call came at this moment or after it.
-pub spec fn State.has_seen(self, at: Moment) -> Bool { fleet_terms.has_seen(@fleet, at) }
-
-// How many units had been ordered at this moment.
-pub spec fn State.size_at(self, at: Moment) -> Int { fleet_terms.size_at(@fleet, at) }
-
-// Whether the latest call came at this moment, with this many units.
-pub spec fn State.last_saw(self, at: Moment, size: Int) -> Bool {
-  @fleet.spans.last() is some(last) and last.until == at and last.capacity == size
-}
-
-// Whether the latest call recommended this capacity.
-pub spec fn State.expects(self, capacity: Int) -> Bool {
-  @recommended is some(recommended) and recommended == capacity
-}
-
-// Whether an unexpected change is remembered, as having come between calls at these times.
-pub spec fn State.was_resized(self, after: Moment, seen: Moment, from: Int, to: Int) -> Bool {
-  any resize in @fleet.resizes { fleet_terms.is_between(resize, after, seen, from, to) }
-}
-
-// Whether two states have recorded the same history of the fleet.
-pub spec fn State.has_fleet_of(self, other: State) -> Bool { identical(@fleet, other.fleet) }
-
-// Whether their windows hold the same peaks and dips.
-pub spec fn State.has_windows_of(self, other: State) -> Bool {
-  identical(@peaks, other.peaks) and identical(@dips, other.dips)
 }
 
 // Nothing is known of the time before the first call, or of a pause in the calls. So that a restart
@@ -274,13 +204,11 @@ pub fn Policy.decide<K: Owned + Equal + Copy>(
   claim is_next(result.next_scheduled, @settings.schedule, @zone, @settings.startup_delay, now)
 
   // Only the maximum or the step limit keeps the capacity below the floor.
-  claim result.capacity >= min(floor, @settings.max)
-    or not permits(@settings.up_step, from, result.capacity + 1 - from)
+  claim result.capacity >= min(floor, @settings.max) or not allows_one_more(inputs, result.capacity)
 
   // Only the step limit keeps a blind call below the fallback.
   spec fallback = if is_blind(inputs) { @settings.fallback else 0 } else { 0 }
-  claim result.capacity >= fallback
-    or not permits(@settings.up_step, from, result.capacity + 1 - from)
+  claim result.capacity >= fallback or not allows_one_more(inputs, result.capacity)
 
   // The reason says whether it got there, unless the clamp made the whole change.
   spec is_only_clamped = result.capacity == from and from != current
@@ -349,7 +277,7 @@ pub fn Policy.decide<K: Owned + Equal + Copy>(
   claim result.capacity <= max(allowed, result.demand?.capacity else from)
   claim if result.demand is some(demand) {
     result.capacity >= min(demand.capacity, @settings.max)
-      or not permits(@settings.up_step, from, result.capacity + 1 - from)
+      or not allows_one_more(inputs, result.capacity)
       or (@settings.up_window > 0s
         and (old state).remembers_dip(now - @settings.up_window, result.capacity))
   }
@@ -357,7 +285,7 @@ pub fn Policy.decide<K: Owned + Equal + Copy>(
   claim if result.demand is some(demand) {
     result.capacity <= max(demand.capacity, @settings.min)
       or result.capacity <= floor
-      or not permits(@settings.down_step, from, from - result.capacity + 1)
+      or not allows_one_less(inputs, result.capacity)
       or is_blind(inputs)
       or (old state).renews(@settings.down_window, now, result.capacity)
       or (@settings.down_window > 0s

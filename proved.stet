@@ -2,8 +2,8 @@
 // Each function makes some calls in turn, from any state, and returns true if they kept its law.
 import ./autoscale { Decision, Measurement, Policy, Settings, State }
 import ./rules/terms {
-  inputs_of, is_blind, is_newest, is_usable, is_within, load_on, permits, real_size, still_matters,
-  target_units,
+  allows_one_less, allows_one_more, inputs_of, is_blind, is_newest, is_usable, is_within, load_on,
+  real_size, still_matters, target_units,
 }
 import ./rules/tracking { Inputs }
 
@@ -140,12 +140,11 @@ pub fn lets_go(
     if decision.demand is some(demand) and not (low <= demand.capacity <= high) { break }
 
     spec settings = call.policy.settings
-    spec from = call.clamped()
     spec has_fallen = decision.capacity <= max(high, settings.min)
       or decision.capacity <= floor_of(decision)
-      or not permits(settings.down_step, from, from - decision.capacity + 1)
+      or not allows_one_less(call.inputs(), decision.capacity)
     spec has_risen = decision.capacity >= min(low, settings.max)
-      or not permits(settings.up_step, from, decision.capacity + 1 - from)
+      or not allows_one_more(call.inputs(), decision.capacity)
     spec is_kept = is_kept
       and (has_fallen
         or call.now - since < settings.down_window
@@ -179,10 +178,9 @@ pub fn waits_only_for_cause(
 
     decision = call.make(state)
     spec settings = call.policy.settings
-    spec from = call.clamped()
     spec is_held = decision.capacity <= held
       and decision.capacity < min(decision.demand?.capacity else 0, settings.max)
-      and permits(settings.up_step, from, decision.capacity + 1 - from)
+      and allows_one_more(call.inputs(), decision.capacity)
     spec is_kept = is_kept and (not is_held or has_cause or call.now - since < settings.up_window)
     spec has_cause = has_cause or (not call.is_blind() and call.needs_no_more(held, decision))
     state = decision.state
@@ -324,8 +322,7 @@ pub fn meets_schedule(start: State, call: Call) -> ProofOnly<Bool> {
   proof_only(
     every entry in settings.schedule {
       if call.policy.is_in_force(entry, call.now) and capacity < entry.capacity {
-        capacity == settings.max
-          or not permits(settings.up_step, call.clamped(), capacity + 1 - call.clamped())
+        capacity == settings.max or not allows_one_more(call.inputs(), capacity)
       }
     }
   )
@@ -379,8 +376,7 @@ pub fn meets_fallback(start: State, call: Call) -> ProofOnly<Bool> {
   proof_only(
     if call.is_blind() and settings.fallback is some(fallback) {
       capacity >= call.clamped()
-        and (capacity >= fallback
-          or not permits(settings.up_step, call.clamped(), capacity + 1 - call.clamped()))
+        and (capacity >= fallback or not allows_one_more(call.inputs(), capacity))
     }
   )
 }

@@ -249,6 +249,16 @@ pub spec fn permits(limit: StepLimit, from: Int, change: Int) -> Bool {
   }
 }
 
+// Whether the step limit would let a call recommend one unit more than this capacity.
+pub spec fn allows_one_more<K: Owned>(inputs: Inputs<K>, capacity: Int) -> Bool {
+  permits(inputs.settings.up_step, inputs.current, capacity + 1 - inputs.current)
+}
+
+// Whether it would let it recommend one less.
+pub spec fn allows_one_less<K: Owned>(inputs: Inputs<K>, capacity: Int) -> Bool {
+  permits(inputs.settings.down_step, inputs.current, inputs.current - (capacity - 1))
+}
+
 // A window of 0 is turned off. If the clock was set back, `since` may be later than now.
 pub spec fn is_within(window: Duration, since: Moment, now: Moment) -> Bool {
   window > 0s and now.micros() - since.micros() <= window.micros()
