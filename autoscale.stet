@@ -24,7 +24,7 @@ import ./rules/terms {
 import ./rules/tracking { Inputs }
 import ./rules/window { Window }
 
-part rules/state_terms
+part rules/decision_terms, rules/state_terms
 
 pub type Amount = config.Amount
 pub type Demand<K: Owned> = tracking.Demand<K>
@@ -193,188 +193,74 @@ pub fn Policy.decide<K: Owned + Equal + Copy>(
   spec inputs = inputs_of(@settings, measurements, current, now)
   spec from = inputs.current
 
+  // These are SPEC.md's four rules. First, the recommendation is within the bounds.
   claim @settings.min <= result.capacity <= @settings.max
+
+  // Second, capacity never falls while required data is missing.
   claim if is_blind(inputs) { result.capacity >= from }
+
+  // Third, no change exceeds its step limit.
   claim permits(@settings.up_step, from, result.capacity - from)
   claim permits(@settings.down_step, from, from - result.capacity)
 
-  // The floor and the next entry depend only on the settings and the time.
-  spec floor = result.scheduled?.capacity else 0
-  claim is_floor(result.scheduled, @settings.schedule, @zone, @settings.startup_delay, now)
-  claim is_next(result.next_scheduled, @settings.schedule, @zone, @settings.startup_delay, now)
-
-  // Only the maximum or the step limit keeps the capacity below the floor.
-  claim result.capacity >= min(floor, @settings.max) or not allows_one_more(inputs, result.capacity)
-
-  // Only the step limit keeps a blind call below the fallback.
-  spec fallback = if is_blind(inputs) { @settings.fallback else 0 } else { 0 }
-  claim result.capacity >= fallback or not allows_one_more(inputs, result.capacity)
-
-  // The reason says whether it got there, unless the clamp made the whole change.
-  spec is_only_clamped = result.capacity == from and from != current
-  claim (result.reason is :fallback)
-    == (is_blind(inputs) and @settings.fallback == result.capacity and not is_only_clamped)
-  claim if result.capacity < fallback and not is_only_clamped { result.reason is :up_step }
-
-  // The most that may be recommended without a load that needs it.
-  spec allowed = max(from, max(floor, fallback))
-
-  // The demand is exactly what the hungriest metric asks for.
-  claim is_hungriest(inputs, result.state.fleet, @settings.metrics, result.demand)
-  claim result.missing == missing_keys(inputs, @settings.metrics)
-
-  // Scaling down never overloads what's left.
-  claim if result.capacity < from {
-    every metric in @settings.metrics {
-      carries(inputs, result.state.fleet, metric, result.capacity)
-    }
-  }
-
-  // Above the floor and a blind call's fallback, scaling up never orders a unit for load that
-  // what's still starting will cover.
-  claim if result.capacity > allowed {
-    any metric in @settings.metrics {
-      needs_all(inputs, result.state.fleet, metric, result.capacity)
-    }
-  }
-
-  // Those rest on the fleet's history. It keeps what it had for as long as that matters, and gives
-  // the time since the last call the size that the caller says it has, even outside the bounds.
-  claim every at: Moment { result.state.has_seen(at) == (at <= now) }
-  claim every at: Moment {
-    if at <= now and still_matters(at, @settings, now) {
-      result.state.size_at(at)
-        == if (old state).has_seen(at) { (old state).size_at(at) } else { real_size(current) }
-    }
-  }
-
-  // It also records a change that the last call didn't recommend, and keeps it while it matters.
-  claim result.state.last_saw(now, real_size(current)) and result.state.expects(result.capacity)
-  claim if (old state).fleet.spans.last() is some(last)
-      and last.capacity != real_size(current)
-      and not (old state).expects(current) {
-    result.state.was_resized(last.until, now, last.capacity, real_size(current))
-  }
-
-  claim every resize in (old state).fleet.resizes {
-    if max(resize.earliest, resize.latest) <= resize.seen <= now
-        and still_matters(resize.seen, @settings, now) {
-      result.state.fleet.resizes.has(resize)
-    }
-  }
-
-  // No other change is put in doubt.
-  claim every resize in result.state.fleet.resizes {
-    (any earlier in (old state).fleet.resizes { resize == earlier.no_later_than(now) })
-      or (not (old state).expects(current)
-        and fleet_terms.changes_by((old state).fleet, resize, now, real_size(current)))
-  }
-
-  // Nothing is ordered beyond the highest of the demand, the floor and a blind call's fallback.
-  // Only a bound, a step limit or a demand within the window keeps the capacity from reaching the
-  // demand, or on the way down, the floor, missing data, a new state or the last demand before a
-  // pause.
-  claim result.capacity <= max(allowed, result.demand?.capacity else from)
-  claim if result.demand is some(demand) {
-    result.capacity >= min(demand.capacity, @settings.max)
-      or not allows_one_more(inputs, result.capacity)
-      or (@settings.up_window > 0s
-        and (old state).remembers_dip(now - @settings.up_window, result.capacity))
-  }
-
-  claim if result.demand is some(demand) {
-    result.capacity <= max(demand.capacity, @settings.min)
-      or result.capacity <= floor
-      or not allows_one_less(inputs, result.capacity)
-      or is_blind(inputs)
-      or (old state).renews(@settings.down_window, now, result.capacity)
-      or (@settings.down_window > 0s
-        and ((old state).is_new()
-          or (old state).remembers(now - @settings.down_window, result.capacity)))
-  }
-
-  // No fall goes below this call's demand, now or for as long as it's in the window.
-  claim if result.demand is some(demand) {
-    result.capacity >= min(from, demand.capacity) and result.state.remembers(now, demand.capacity)
-  }
-
-  // Nor below the current capacity, if the state is new or the call was held for missing data.
-  claim if is_blind(inputs) or ((old state).is_new() and @settings.down_window > 0s) {
-    result.capacity >= from and result.state.remembers(now, from)
-  }
-
+  // Fourth, no fall goes below a demand within the window, whether this call's or an earlier one's.
+  claim if result.demand is some(demand) { result.capacity >= min(from, demand.capacity) }
   claim every since: Moment {
     every demand: Int {
       if (old state).remembers(since, demand) and is_within(@settings.down_window, since, now) {
-        result.capacity >= min(from, demand) and result.state.remembers(min(since, now), demand)
+        result.capacity >= min(from, demand)
       }
     }
   }
 
-  // The first call after a pause takes the last demand before it as made again.
-  spec asked = result.demand?.capacity else from
-  claim result.state.last_demanded(now, if is_blind(inputs) { max(asked, from) } else { asked })
-  claim every demand: Int {
-    if (old state).renews(@settings.down_window, now, demand) {
-      result.capacity >= min(from, demand) and result.state.remembers(now, demand)
-    }
+  // The rest are spelled out in rules/decision_terms.stet.
+  spec outcome = Outcome {
+    inputs,
+    zone: @zone,
+    unclamped: current,
+    before: old state,
+    decision: result,
   }
 
-  // Likewise the most that a call could have asked for limits any rise above the floor and a blind
-  // call's fallback, unless it was blind.
-  claim every capacity: Size {
-    if not is_blind(inputs) and @needs_no_more(capacity, measurements, result.state, current, now) {
-      result.state.remembers_dip(now, capacity)
-    }
-  }
+  // The demand.
+  claim outcome.reports_the_demand()
+  claim outcome.never_overloads()
+  claim outcome.never_overorders()
+  claim outcome.rises_to_the_demand()
+  claim outcome.falls_to_the_demand()
 
-  claim every since: Moment {
-    every dip: Int {
-      if (old state).remembers_dip(since, dip) and is_within(@settings.up_window, since, now) {
-        result.capacity <= max(allowed, dip) and result.state.remembers_dip(min(since, now), dip)
-      }
-    }
-  }
+  // The scale-down window.
+  claim outcome.adds_its_peak()
+  claim outcome.keeps_peaks()
+  claim outcome.holds_a_new_state()
+  claim outcome.holds_after_a_pause()
+  claim outcome.adds_no_other_peak()
 
-  // The windows gain nothing else, so each lets go when its time is up.
-  claim not result.state.is_new()
-  claim every since: Moment {
-    every demand: Int {
-      if result.state.remembers(since, demand) and not (old state).remembers(since, demand) {
-        demand <= (result.demand?.capacity else from)
-          or (demand <= from and (is_blind(inputs) or (old state).is_new()))
-          or (old state).renews(@settings.down_window, now, demand)
-      }
-    }
-  }
+  // The scale-up window.
+  claim outcome.adds_its_dip()
+  claim outcome.keeps_dips()
+  claim outcome.waits_for_dips()
+  claim outcome.adds_no_other_dip()
 
-  claim every since: Moment {
-    every dip: Int {
-      if result.state.remembers_dip(since, dip) and not (old state).remembers_dip(since, dip) {
-        not is_blind(inputs)
-          and asked <= dip
-          and @needs_no_more(dip, measurements, result.state, current, now)
-      }
-    }
-  }
+  // The schedule and the fallback.
+  claim outcome.reports_the_schedule()
+  claim outcome.reaches_the_floor()
+  claim outcome.reaches_the_fallback()
+  claim outcome.reports_the_fallback()
 
-  // Nor do they hold anything from the future.
-  claim every since: Moment {
-    every capacity: Int {
-      if result.state.remembers(since, capacity) or result.state.remembers_dip(since, capacity) {
-        since <= now
-      }
-    }
-  }
+  // The fleet's history.
+  claim outcome.records_the_call()
+  claim outcome.keeps_sizes()
+  claim outcome.adds_its_resize()
+  claim outcome.keeps_resizes()
+  claim outcome.adds_no_other_resize()
 
   // `clamp` has a `require`, which a user's release couldn't prove.
   clamped: Size = min(max(current, @settings.min), @settings.max)
   state.advance_windows(@settings, clamped, now)
   state.advance_fleet(current, now, @settings.lookback())
-  survey = tracking.survey(
-    Inputs { settings: @settings, measurements, current: clamped, now },
-    state.fleet,
-  )
+  given = Inputs { settings: @settings, measurements, current: clamped, now }
+  survey = tracking.survey(given, state.fleet)
   scheduled = schedule.floor(@settings.schedule, @zone, @settings.startup_delay, now)
   situation = limits.Situation {
     current: clamped,

@@ -36,6 +36,17 @@ pub fn Window.add_peak(edit self, now: Moment, capacity: Size) {
 }
 
 pub fn Window.add_dip(edit self, now: Moment, capacity: Size) {
+  // The new sample stands in for any that it drops, and nothing else is gained.
+  claim every since: Moment {
+    every dip: Int {
+      if since <= now {
+        @has_dip(since, dip) == ((old self).has_dip(since, dip) or capacity <= dip)
+      } else if @has_dip(since, dip) {
+        (old self).has_dip(since, dip)
+      }
+    }
+  }
+
   @samples.retain(sample => sample.capacity < capacity)
   @samples.push(Sample { at: now, capacity })
 }
