@@ -1,5 +1,5 @@
-// The terms that the claims about the schedule use. They're written from README.md, and of the code
-// that they judge, they call only clocks.stet, which has claims of its own.
+// The terms that the claims about the schedule use. They're written from README.md and NOTES.md.
+// Of the code that they judge, they call only clocks.stet, which has claims of its own.
 import time { Date, DayNumber }
 import zone { LocalTime, Zone }
 import ./clocks { first_moment, last_moment, max_offset }
