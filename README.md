@@ -132,8 +132,8 @@ gets 35 at 08:55, 65 at 08:56 and 80 at 08:57, so they've all started by 09:00.
 - **Readings of single servers under one key aren't averaged.** Only the newest counts, so 95%, 95%
   and then 6% can cut 10 servers to 1. Work out the fleet's average or total yourself.
 - **A -1 doesn't cancel an older measurement,** which can still cause a fall until it's stale.
-- **Nothing falls below a held call's capacity for a whole `down_window`,** so a monitor that fails
-  once in every window stops every fall. A restart that loses the state holds it that long too.
+- **A held call keeps the capacity that it had for a whole `down_window`,** as does a restart that
+  loses the state. So a monitor that fails once in every window stops every fall.
 - **One blind call orders the fallback, and the next can cut it again** if the data is back. After a
   longer outage, those units stay for a whole `down_window`. To ride out a short gap, keep passing
   your latest measurements, with a `max_age` that covers it.
@@ -260,7 +260,7 @@ several calls are in proved.stet, with Text as the key.
   range.
 - **Nothing is ordered twice.** Above the floor and a blind call's fallback, a call adds nothing for
   a load that a starting order covers, if every usable measurement is from while that was starting.
-- **An unexpected change misleads no call.** Whether an average from that time was of the old size
+- **An unexpected change is allowed for.** Whether an average from that time was of the old size
   or the new, no call cuts below what its load needs, or orders more than that, except to reach the
   floor or a blind call's fallback. This and the last rule are proved for one policy and a clock
   that doesn't go back, where the call that made the order, or saw the change, came later than the

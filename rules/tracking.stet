@@ -57,8 +57,8 @@ pub fn survey<K: Owned + Equal + Copy>(inputs: Inputs<K>, fleet: Fleet) -> Surve
   var found = Survey<K> {}
   for at, metric in inputs.settings.metrics {
     // The survey is right for the metrics so far.
-    invariant found.missing == missing_keys(inputs, metrics[..at])
     invariant is_hungriest(inputs, fleet, metrics[..at], found.hungriest)
+    invariant found.missing == missing_keys(inputs, metrics[..at])
     invariant if found.asks() < inputs.current {
       every earlier in metrics[..at] { carries(inputs, fleet, earlier, found.asks()) }
     }
